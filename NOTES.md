@@ -1,0 +1,13 @@
+# Notes
+
+## Open questions about the spec
+- **Does a frame that follows noise, with no delimiter between them, have to get through?** SPEC.md promises only the first intact frame *after* a delimiter, and uses zero to mark a frame's end. So the encoder writes no zero in front, and such a frame is dropped along with the noise. A sender that wants more can send a zero first.
+- **Are two delimiters in a row a malformed frame?** Taken as no: it's an idle line, and isn't counted.
+
+## Rules that must always hold
+1. On a clean line, every message comes out exactly as it went in, once and in order, however the stream is chopped up.
+2. A frame has no zero but its last byte, and fits in the room that was calculated for it. Nothing beyond that room is touched.
+3. A frame that's malformed, too long or fails its checksum is never delivered, and is counted once.
+4. Whatever noise came before, the first intact frame after a delimiter gets through.
+5. No bytes from the line can crash or hang the decoder, or make its buffer grow.
+6. Encoding or decoding a frame allocates nothing.
