@@ -1,0 +1,32 @@
+// Consistent-overhead byte stuffing (Cheshire and Baker, 1999), done in place.
+//
+// Stuffed bytes are a series of blocks. Each is a code from 1 to 255, and then code - 1 bytes that
+// aren't zero. A zero belongs after every block but the last, unless its code is 255.
+
+// The most bytes that a block holds after its code.
+const full_run = 254
+
+// The most that stuffing can add to this many bytes.
+pub fn max_overhead(size: Size) -> Size { max(1, size.ceil_div(full_run)) }
+
+// Stuffs buffer[..size], and returns the size of the result, which is at the buffer's start too.
+pub fn stuff(edit buffer: [u8], size: Size) -> Size {
+  require size + max_overhead(size) <= buffer.size
+  claim size < result <= size + max_overhead(size)
+  tested claim not buffer[..result].has(0)
+
+  // Moving the input up by the whole overhead keeps the writes behind the reads.
+  var from = max_overhead(size), to = 0
+  end = from + size
+  buffer.copy_items(0, from, size)
+  loop {
+    run = buffer[from..min(from + full_run, end)].find_or_end(0)
+    buffer[to] = u8(run + 1)
+    to += 1
+    if to < from { buffer.copy_items(from, to, run) }
+    to += run
+    from += run
+    if from == end { return to }
+    if run < full_run { from += 1 }  // The next code takes this zero's place.
+  }
+}

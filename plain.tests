@@ -1,0 +1,27 @@
+// Slow, obvious versions of what the package does, and inputs to compare them on. Nothing here
+// calls the package's code, so that one slip can't change both.
+
+pub fn stuff(bytes: [u8]) -> List<u8> {
+  var blocks: List<List<u8>> = [[]]
+  for byte in bytes {
+    if blocks[blocks.size - 1].size == 254 { blocks.push([]) }
+    if byte == 0 { blocks.push([]) } else { blocks[blocks.size - 1].push(byte) }
+  }
+
+  blocks.flat_map(block => concat([[u8(block.size + 1)], block]))
+}
+
+// Generated bytes seldom have a run that fills a block, so tests build their inputs from pieces.
+pub type Piece = zero | byte(u8) | short_run(u8) | almost_full_run
+
+pub fn bytes_of(pieces: [Piece]) -> List<u8> {
+  pieces.flat_map(piece => match piece {
+    :zero => List.filled(1, u8(0))
+    :byte(byte) => List.filled(1, byte)
+    :short_run(size) => run_of(size % 16)
+    :almost_full_run => run_of(253)
+  })
+}
+
+// Returns 1, 2, 3 and so on, skipping zero.
+pub fn run_of(size: Size) -> List<u8> { List.filled_by(size, i => u8(i % 255 + 1)) }
