@@ -30,3 +30,27 @@ pub fn stuff(edit buffer: [u8], size: Size) -> Size {
     if run < full_run { from += 1 }  // The next code takes this zero's place.
   }
 }
+
+// Undoes the stuffing of the whole buffer, and returns the size of the result, which starts at
+// buffer[1] so that its bytes seldom have to move. Returns none if the bytes aren't whole blocks.
+// The caller has cut the stream at its zeros, so a zero inside a block isn't looked for.
+pub fn unstuff(edit buffer: [u8]) -> Size? {
+  claim if result is some(size) { size < buffer.size }
+
+  var code = try buffer.first(), from = 1, to = 1
+  loop {
+    run = Int(code) - 1
+    if run < 0 or run > buffer.size - from { return none }
+    if to < from { buffer.copy_items(from, to, run) }
+    to += run
+    from += run
+    if from == buffer.size { return to - 1 }
+
+    code = buffer[from]
+    from += 1
+    if run < full_run {
+      buffer[to] = 0
+      to += 1
+    }
+  }
+}

@@ -8,6 +8,12 @@ fn stuffed(bytes: [u8]) -> List<u8> {
   copy buffer[..size]
 }
 
+fn unstuffed(bytes: [u8]) -> List<u8>? {
+  var buffer = copy bytes
+  size = try unstuff(edit buffer)
+  copy buffer[1..1 + size]
+}
+
 test "short inputs, worked by hand" {
   expect stuffed([]) == [1]
   expect stuffed([0]) == [1, 1]
@@ -33,4 +39,26 @@ test "input with no zero takes all of the overhead, at every size" {
   for size in 0..800 {
     expect stuffed(run_of(size)).size == size + max_overhead(size)
   }
+}
+
+test "unstuffing undoes stuffing" (pieces: List<Piece>) {
+  bytes = plain.bytes_of(pieces)
+  expect unstuffed(stuffed(bytes)) == bytes
+}
+
+test "unstuffing any bytes matches the plain version" (bytes: List<u8>) {
+  expect unstuffed(bytes) == plain.unstuff(bytes)
+}
+
+test "bytes that aren't whole blocks are refused" {
+  expect unstuffed([]) is none
+  expect unstuffed([0]) is none
+  expect unstuffed([3, 7]) is none
+  expect unstuffed([2, 7, 2]) is none
+  expect unstuffed(concat([[255], run_of(253)])) is none
+}
+
+// Many encoders write one there, and it has only one meaning.
+test "an empty block after a last full one is accepted" {
+  expect unstuffed(concat([[255], run_of(254), [1]])) == run_of(254)
 }

@@ -11,6 +11,19 @@ pub fn stuff(bytes: [u8]) -> List<u8> {
   blocks.flat_map(block => concat([[u8(block.size + 1)], block]))
 }
 
+pub fn unstuff(stuffed: [u8]) -> List<u8>? {
+  if stuffed.is_empty() { return none }
+
+  var bytes = List<u8>(), rest = stuffed
+  while rest.first() is some(code) {
+    bytes.extend(try rest.slice(1, code))
+    rest = rest[code..]
+    if code != 255 and not rest.is_empty() { bytes.push(0) }
+  }
+
+  bytes
+}
+
 // Generated bytes seldom have a run that fills a block, so tests build their inputs from pieces.
 pub type Piece = zero | byte(u8) | short_run(u8) | almost_full_run
 
