@@ -7,7 +7,7 @@
 const full_run = 254
 
 // The most that stuffing can add to this many bytes.
-pub fn max_overhead(size: Size) -> Size { max(1, size.ceil_div(full_run)) }
+pub fn max_overhead(size: Int) -> Int { max(1, size.ceil_div(full_run)) }
 
 // Stuffs buffer[..size], and returns the size of the result, which is at the buffer's start too.
 pub fn stuff(edit buffer: [u8], size: Size) -> Size {
@@ -20,6 +20,9 @@ pub fn stuff(edit buffer: [u8], size: Size) -> Size {
   end = from + size
   buffer.copy_items(0, from, size)
   loop {
+    // Only a full block narrows the gap, and it's wide enough for all of those that are left.
+    invariant to < from <= end and end - from <= (from - to) * full_run
+
     run = buffer[from..min(from + full_run, end)].find_or_end(0)
     buffer[to] = u8(run + 1)
     to += 1

@@ -24,6 +24,24 @@ pub fn unstuff(stuffed: [u8]) -> List<u8>? {
   bytes
 }
 
+pub fn crc32c(bytes: [u8]) -> u32 {
+  var register = ~u32(0)
+  for byte in bytes {
+    register ^= u32(byte)
+    for _ in 0..8 {
+      register = (register >> 1) ^ (if register & 1 == 1 { 0x82f6_3b78 } else { 0 })
+    }
+  }
+
+  ~register
+}
+
+fn with_checksum(message: [u8]) -> List<u8> {
+  concat([message, crc32c(concat(["kiln", message])).le_bytes()])
+}
+
+pub fn frame(message: [u8]) -> List<u8> { concat([stuff(with_checksum(message)), [0]]) }
+
 // Generated bytes seldom have a run that fills a block, so tests build their inputs from pieces.
 pub type Piece = zero | byte(u8) | short_run(u8) | almost_full_run
 
