@@ -59,4 +59,92 @@ pub fn encode(edit buffer: [u8], message_size: Size) -> Size fails NoRoom {
   stuffed_size + 1
 }
 
+// What became of the frames that a decoder has seen. Each is counted when its delimiter arrives.
+pub data Counts {
+  delivered: Size = 0,
+  malformed: Size = 0,  // It wasn't whole blocks, or was too short to have a checksum.
+  too_long: Size = 0,   // It didn't fit in the buffer, or its message was over the limit.
+  bad_checksum: Size = 0,
+}
+
+pub fn Counts.dropped(self) -> Int { @malformed + @too_long + @bad_checksum }
+
+// Finds the messages in a stream that arrives in fragments.
+pub type Decoder {
+  max_message_size: Size,
+  buffer: List<u8>,  // It holds the unfinished frame, still stuffed, and never grows.
+  filled: Size = 0,
+  has_overflowed: Bool = false,
+  pub readonly counts: Counts = Counts {},
+} where filled <= buffer.size
+
+// Makes a decoder for messages of up to this size. This is the only call that allocates.
+pub fn Decoder.new(max_message_size: Size) -> Decoder {
+  // The delimiter isn't stored. Its byte is for the empty block that some encoders add to a full
+  // one.
+  Decoder { max_message_size, buffer: List.filled(max_frame_size(max_message_size), u8(0)) }
+}
+
+// Takes the stream's next bytes, and calls `deliver` with each message that they complete. The
+// message is lent from the decoder's buffer, so copy it to keep it. `deliver` has to catch its own
+// failures, since one that passed through here would lose the rest of the fragment.
+pub fn Decoder.feed(edit self, fragment: [u8], deliver: fn([u8])) {
+  claim @buffer.size == old @buffer.size
+  claim never allocates
+  claim terminates
+
+  var rest = fragment
+  loop {
+    end = rest.find_or_end(delimiter)
+    @store(rest[..end])
+    if end == rest.size { return }
+    if @end_frame() is some(size) { deliver(@buffer[1..1 + size]) }
+    rest = rest[end + 1..]
+  }
+}
+
+inline fn Decoder.store(edit self, bytes: [u8]) {
+  if bytes.size > @buffer.size - @filled {
+    @has_overflowed = true
+  } else {
+    @buffer[@filled..@filled + bytes.size].copy_from(bytes)
+    @filled += bytes.size
+  }
+}
+
+// Counts the stored frame, and makes ready for the next. If the frame is good, this returns the
+// size of its message, which starts at buffer[1].
+inline fn Decoder.end_frame(edit self) -> Size? {
+  stuffed_size = replace(edit @filled, 0)
+  if replace(edit @has_overflowed, false) {
+    @counts.too_long += 1
+    return none
+  }
+
+  if stuffed_size == 0 { return none }  // Zeros in a row are an idle line.
+
+  match open(edit @buffer[..stuffed_size], @max_message_size) {
+    :message(size) => {
+      @counts.delivered += 1
+      return size
+    }
+    :malformed => @counts.malformed += 1
+    :too_long => @counts.too_long += 1
+    :bad_checksum => @counts.bad_checksum += 1
+  }
+
+  none
+}
+
+type Opened = message(Size) | malformed | too_long | bad_checksum
+
+// Unstuffs and checks a frame that has no delimiter. Its message is left at frame[1].
+inline fn open(edit frame: [u8], max_message_size: Size) -> Opened {
+  checked_size = cobs.unstuff(edit frame) else return :malformed
+  size = Size.of(checked_size - checksum_size) else return :malformed
+  if size > max_message_size { return :too_long }
+  if frame.load_le32(1 + size) != checksum(frame[1..1 + size]) { return :bad_checksum }
+  :message(size)
+}
+
 fn checksum(message: [u8]) -> u32 { crc.crc32c(checksum_seed, message) }
