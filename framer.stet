@@ -89,7 +89,10 @@ pub fn Decoder.new(max_message_size: Size) -> Decoder {
 // message is lent from the decoder's buffer, so copy it to keep it. `deliver` has to catch its own
 // failures, since one that passed through here would lose the rest of the fragment.
 pub fn Decoder.feed(edit self, fragment: [u8], deliver: fn([u8])) {
-  claim @buffer.size == old @buffer.size
+  // Whatever came before a delimiter, the decoder is then at the start of a frame, with all its
+  // room.
+  claim if fragment.last() == delimiter { @filled == 0 and not @has_overflowed }
+  claim @buffer.size == old @buffer.size and @max_message_size == old @max_message_size
   claim never allocates
   claim terminates
 

@@ -99,3 +99,81 @@ test "a frame of the largest size may end with an empty block" {
   expect frame[0] == 255
   expect receive(concat([frame[..255], [1, 0]]), 250).messages == [run_of(250)]
 }
+
+type Damage = flip(at: u16, bits: u8) | lose(at: u16) | insert(at: u16, byte: u8) | cut(at: u16)
+type Traffic = intact(List<Piece>) | damaged(List<Piece>, Damage) | noise(List<Piece>) | idle
+
+fn damaged(take frame: List<u8>, damage: Damage) -> List<u8> {
+  match damage {
+    :flip(at, bits) => frame[at % frame.size] ^= bits
+    :lose(at) => _ = frame.remove(at % frame.size)
+    :insert(at, byte) => frame.insert(at % frame.size, byte)
+    :cut(at) => frame.truncate(at % frame.size)
+  }
+
+  frame
+}
+
+fn stream_of(traffic: [Traffic]) -> List<u8> {
+  traffic.flat_map(item => match item {
+    :intact(pieces) => frame_of(plain.bytes_of(pieces))
+    :damaged(pieces, damage) => damaged(frame_of(plain.bytes_of(pieces)), damage)
+    :noise(pieces) => plain.bytes_of(pieces)
+    :idle => List.filled(1, delimiter)
+  })
+}
+
+type Limit = Int where 0 <= it <= 800
+
+test "a noisy line matches the plain version, however it's chopped" (
+  traffic: List<Traffic>,
+  limit: Limit,
+  fragment_sizes: List<u8>,
+) {
+  stream = stream_of(traffic)
+  verdicts = plain.verdicts(stream, limit)
+  messages = verdicts.filter_map(v => if v is :message(message) { copy message } else { none })
+  counts = Counts {
+    delivered: messages.size,
+    malformed: verdicts.count(v => v is :malformed),
+    too_long: verdicts.count(v => v is :too_long),
+    bad_checksum: verdicts.count(v => v is :bad_checksum),
+  }
+
+  expect receive(stream, limit, fragment_sizes) == Received { messages, counts }
+}
+
+test "the first intact frame after a delimiter gets through" (
+  traffic: List<Traffic>,
+  pieces: List<Piece>,
+  fragment_sizes: List<u8>,
+) {
+  message = plain.bytes_of(pieces)
+  noise = concat([stream_of(traffic), [delimiter]])
+  before = receive(noise, message.size)
+  after = receive(noise + frame_of(message), message.size, fragment_sizes)
+  expect after.messages == before.messages + [message]
+  expect after.counts.dropped() == before.counts.dropped()
+}
+
+test "no change to one byte of these frames delivers a message that wasn't sent" {
+  for message in [copy "fire to 1222".bytes, List.filled(9, u8(0)), List.filled(9, u8(255))] {
+    frame = frame_of(message)
+    for at in 0..frame.size {
+      for bits in 1..=255 {
+        stream = concat([damaged(frame, :flip(u16(at), u8(bits))), [delimiter]])
+        received = receive(stream, 16)
+        expect received.messages.is_empty() and received.counts.dropped() > 0
+      }
+    }
+  }
+}
+
+test "one byte, repeated, never passes as a message and its checksum" {
+  for byte in 0..=255 {
+    for size in 1..=16 {
+      stream = concat([plain.stuff(List.filled(size, u8(byte))), [delimiter]])
+      expect receive(stream, 16).counts.dropped() == 1
+    }
+  }
+}

@@ -42,6 +42,23 @@ fn with_checksum(message: [u8]) -> List<u8> {
 
 pub fn frame(message: [u8]) -> List<u8> { concat([stuff(with_checksum(message)), [0]]) }
 
+pub type Verdict = message(List<u8>) | malformed | too_long | bad_checksum
+
+// Says what a receiver should make of each frame that the stream completes.
+pub fn verdicts(stream: [u8], limit: Size) -> List<Verdict> {
+  frames = stream.split(0).list()
+  frames[..frames.size - 1].filter(frame => not frame.is_empty()).map(frame => judge(frame, limit))
+}
+
+fn judge(stuffed: [u8], limit: Size) -> Verdict {
+  if stuffed.size > limit + 5 + (limit + 4).ceil_div(254) { return :too_long }
+  bytes = unstuff(stuffed) else return :malformed
+  if bytes.size < 4 { return :malformed }
+  message = bytes[..bytes.size - 4]
+  if message.size > limit { return :too_long }
+  if bytes == with_checksum(message) { :message(copy message) } else { :bad_checksum }
+}
+
 // Generated bytes seldom have a run that fills a block, so tests build their inputs from pieces.
 pub type Piece = zero | byte(u8) | short_run(u8) | almost_full_run
 
