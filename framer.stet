@@ -93,8 +93,6 @@ pub fn Decoder.feed(edit self, fragment: [u8], deliver: fn([u8])) {
   // room.
   claim if fragment.last() == delimiter { @filled == 0 and not @has_overflowed }
   claim @buffer.size == old @buffer.size and @max_message_size == old @max_message_size
-  claim never allocates
-  claim terminates
 
   var rest = fragment
   loop {

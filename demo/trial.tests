@@ -1,0 +1,27 @@
+fn report_of(fault_chance: F64, seed: Int) -> Report {
+  var trial = Trial.new(fault_chance, seed)
+  trial.run_unwatched(500)
+}
+
+test "a clean lead delivers everything" (seed: Int) {
+  expect report_of(0.0, seed) == Report { counts: Counts { delivered: 500 }, wrong: 0, missed: 0 }
+}
+
+test "a noisy lead loses no intact frame, and delivers nothing wrong" (percent: u8, seed: Int) {
+  report = report_of(F64(percent % 101) / 100.0, seed)
+  expect report.wrong == 0 and report.missed == 0
+}
+
+test "the audit notices a changed, repeated, late or missing message" {
+  var audit = Audit {}
+  for second in 0..3 {
+    audit.note_sent([u8(second), 0, 0, 0, 'x'])
+    audit.expect_latest()
+  }
+
+  audit.note_received([1, 0, 0, 0, 'y'])
+  audit.note_received([1, 0, 0, 0, 'x'])
+  audit.note_received([1, 0, 0, 0, 'x'])
+  audit.note_received([0, 0, 0, 0, 'x'])
+  expect audit.wrong == 3 and audit.awaited == 2
+}
