@@ -62,3 +62,20 @@ test "bytes that aren't whole blocks are refused" {
 test "an empty block after a last full one is accepted" {
   expect unstuffed(concat([[255], run_of(254), [1]])) == run_of(254)
 }
+
+// This crosses the limit of the short path, the edges of vectors and the end of the first block.
+test "a zero in each place matches the plain version" {
+  for size in [1, 19, 20, 21, 31, 32, 33, 253, 254, 255, 256, 269, 270, 290] {
+    for at in 0..size {
+      var bytes = run_of(size)
+      bytes[at] = 0
+      expect stuffed(bytes) == plain.stuff(bytes)
+    }
+  }
+}
+
+test "nothing but zeros becomes nothing but ones, at every size" {
+  for size in 0..600 {
+    expect stuffed(List.filled(size, u8(0))) == List.filled(size + 1, u8(1))
+  }
+}
