@@ -11,3 +11,11 @@
 4. Whatever noise came before, the first intact frame after a delimiter gets through.
 5. No bytes from the line can crash or hang the decoder, or make its buffer grow.
 6. Encoding or decoding a frame allocates nothing.
+
+## Other rules
+- A message may be empty.
+- A frame is counted when its delimiter arrives, even if it outgrew the buffer long before.
+- A frame with several faults is counted under the first that applies: too long for the buffer, malformed, a message over the limit (also `too_long`), a bad checksum.
+- The counts are of what lies between delimiters. Noise that adds a zero to a frame can make two drops of it, and a lost delimiter makes one drop of two frames.
+- `encode` asks for all of `max_frame_size`, even if this message's frame would be smaller.
+- The encoder writes no empty block after a last full one, but the decoder accepts one.
