@@ -33,8 +33,6 @@ inline fn stuff_short(edit buffer: [u8], size: Size) -> Size {
 
   var code: u8 = 1
   for i in reverse 0..size {
-    invariant 1 <= code <= size - i + 1
-
     byte = buffer[i]
     zero_mask = u8(0) -% u8(byte == 0)
     buffer[i + 1] = byte | (code & zero_mask)
@@ -54,8 +52,8 @@ fn stuff_long(edit buffer: [u8], size: Size) -> Size {
   end = from + size
   buffer.copy_items(0, from, size)
   loop {
-    invariant 0 <= code_at < to <= code_at + full_run
-    invariant from - max_overhead(size) < to <= from < end
+    // The block whose code goes at code_at isn't full yet, and nothing unread has been overwritten.
+    invariant 0 <= code_at < to <= code_at + full_run and to <= from
 
     // Only a full block narrows the gap, and it's wide enough for all of those that are left.
     invariant (to - code_at - 1) + (end - from) <= (from - to + 1) * full_run
@@ -88,7 +86,6 @@ inline fn close_blocks(edit bytes: [u8], start: Size) -> Size {
   var code_at = 0, at = start
   while at < bytes.size {
     invariant start <= at and code_at < at
-    invariant code_at == 0 or start <= code_at < bytes.size
 
     var zeros = zeros_from(bytes, at)
     while zeros != 0 {
