@@ -11,17 +11,11 @@ pub module
 // Every index and sum has to be proved safe, so that no bytes from the line can cause a crash.
 must only panic explicitly
 
-import crc
+import ./checksum
 import ./cobs
+import ./short
 
 pub const delimiter: u8 = 0
-
-const checksum_size = 4
-
-// Under a bare CRC-32C, four zeros would pass as the empty message, and eight 0xff bytes as a
-// message of four. Real messages often begin that way, so a frame that was cut short there would be
-// delivered.
-const checksum_seed = crc.crc32c(0, "kiln")
 
 pub data NoRoom { needed: Int, buffer_size: Size }
 
@@ -34,7 +28,7 @@ NoRoom is Shown {
 // Returns the size of the buffer that `encode` needs for a message of this size, or a shorter one.
 // That's six bytes more than a message of up to 250, and one more again for each further 254.
 pub fn max_frame_size(message_size: Size) -> Int {
-  checked_size = message_size + checksum_size
+  checked_size = message_size + checksum.size
   checked_size + cobs.max_overhead(checked_size) + 1
 }
 
@@ -50,11 +44,16 @@ pub fn encode(edit buffer: [u8], message_size: Size) -> Size fails NoRoom {
   claim terminates
   tested claim if succeeds { not buffer[..result - 1].has(0) }
 
+  short_size = message_size + short.overhead
+  if short.min_size <= message_size <= short.max_size and short_size <= buffer.size {
+    if short.encode(edit buffer[..short_size]) { return short_size }
+  }
+
   needed = max_frame_size(message_size)
   if buffer.size < needed { fail NoRoom { needed, buffer_size: buffer.size } }
 
-  buffer.store_le32(message_size, checksum(buffer[..message_size]))
-  stuffed_size = cobs.stuff(edit buffer[..needed - 1], message_size + checksum_size)
+  buffer.store_le32(message_size, checksum.of(buffer[..message_size]))
+  stuffed_size = cobs.stuff(edit buffer[..needed - 1], message_size + checksum.size)
   buffer[stuffed_size] = delimiter
   stuffed_size + 1
 }
@@ -142,10 +141,8 @@ type Opened = message(Size) | malformed | too_long | bad_checksum
 // Unstuffs and checks a frame that has no delimiter. Its message is left at frame[1].
 inline fn open(edit frame: [u8], max_message_size: Size) -> Opened {
   checked_size = cobs.unstuff(edit frame) else return :malformed
-  size = Size.of(checked_size - checksum_size) else return :malformed
+  size = Size.of(checked_size - checksum.size) else return :malformed
   if size > max_message_size { return :too_long }
-  if frame.load_le32(1 + size) != checksum(frame[1..1 + size]) { return :bad_checksum }
+  if frame.load_le32(1 + size) != checksum.of(frame[1..1 + size]) { return :bad_checksum }
   :message(size)
 }
-
-fn checksum(message: [u8]) -> u32 { crc.crc32c(checksum_seed, message) }

@@ -1,3 +1,4 @@
+import crc
 import ./plain { Piece, run_of }
 
 // The buffer has no more room than `max_frame_size` asks for.
@@ -22,6 +23,36 @@ test "the plain checksum gives CRC-32C's published check value" {
 test "encoding matches the plain version" (pieces: List<Piece>) {
   message = plain.bytes_of(pieces)
   expect frame_of(message) == plain.frame(message)
+}
+
+test "encoding a short message matches the plain version, wherever its zeros are" (
+  zeros: u64,
+  seed: Int,
+) {
+  for size in 0..=18 {
+    message = plain.with_zeros(size, zeros, seed)
+    expect frame_of(message) == plain.frame(message)
+  }
+}
+
+// Returns a message for each place in the checksum, whose checksum has a zero there.
+fn messages_with_zeros_in_checksums(size: Size) -> List<List<u8>> {
+  List.filled_by(4, place => {
+    var seed = 0
+    loop {
+      message = plain.with_zeros(size, u64(seed), seed)
+      if crc.crc32c(0, concat(["kiln", message])).le_bytes()[place] == 0 { return message }
+      seed += 1
+    }
+  })
+}
+
+test "a zero in each place of the checksum is stuffed" {
+  for size in [7, 8, 9, 12, 15, 16, 17, 40] {
+    for message in messages_with_zeros_in_checksums(size) {
+      expect frame_of(message) == plain.frame(message)
+    }
+  }
 }
 
 test "the spare room is six bytes, and one more for each further block" {

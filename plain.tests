@@ -1,6 +1,8 @@
 // Slow, obvious versions of what the package does, and inputs to compare them on. Nothing here
 // calls the package's code, so that one slip can't change both.
 
+import random
+
 pub fn stuff(bytes: [u8]) -> List<u8> {
   var blocks: List<List<u8>> = [[]]
   for byte in bytes {
@@ -73,3 +75,9 @@ pub fn bytes_of(pieces: [Piece]) -> List<u8> {
 
 // Returns 1, 2, 3 and so on, skipping zero.
 pub fn run_of(size: Size) -> List<u8> { List.filled_by(size, i => u8(i % 255 + 1)) }
+
+// Returns random bytes that are zero just where `zeros` has a bit, which repeats after 64.
+pub fn with_zeros(size: Size, zeros: u64, seed: Int) -> List<u8> {
+  var rng = random.new(seed)
+  List.filled_by(size, i => if (zeros >> (i % 64)) & 1 == 1 { 0 } else { u8(1 + rng.below(255)) })
+}
