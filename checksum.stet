@@ -11,7 +11,23 @@ pub const size = 4
 // delivered.
 const seed = crc.crc32c(0, "kiln")
 
-pub fn of(message: [u8]) -> u32 { crc.crc32c(seed, message) }
+// From this size on, the library's carry-less multiplication beats a word at a time.
+const min_folded_size = 256
+
+pub inline fn of(message: [u8]) -> u32 {
+  if message.size >= min_folded_size { return crc.crc32c(seed, message) }
+  if message.size < 8 {
+    return finish(start(message.load_le64_padded(), 8 - message.size))
+  }
+
+  padding = -message.size & 7
+  var register = start(message.load_le64(0), padding)
+  for at in 8 - padding..message.size - 7 by 8 {
+    register = simd.crc32c(register, message.load_le64(at))
+  }
+
+  finish(register)
+}
 
 // How many zeros have been put in front of a message, to make it a whole number of words.
 pub type Padding = Int where 0 <= it <= 8
@@ -23,8 +39,18 @@ pub inline fn padded(word: u64, padding: Padding) -> u64 {
 
 // Returns the checksum of a message that's been padded to two words.
 pub inline fn of_two_words(padding: Padding, first: u64, second: u64) -> u32 {
-  ~u32.wrap(simd.crc32c(simd.crc32c(registers_before[padding], first), second))
+  finish(simd.crc32c(simd.crc32c(registers_before[padding], first), second))
 }
+
+// About one checksum in 64 has a zero byte, which has to be stuffed like the message's.
+pub inline fn has_zero(sum: u32) -> Bool { (sum -% 0x0101_0101) & ~sum & 0x8080_8080 != 0 }
+
+inline fn start(first_word: u64, padding: Padding) -> u64 {
+  simd.crc32c(registers_before[padding], padded(first_word, padding))
+}
+
+// The instruction keeps its register in the low half of a word.
+inline fn finish(register: u64) -> u32 { ~u32.wrap(register) }
 
 // For each padding, the register that those zeros turn into the seed's, so that they change
 // nothing.

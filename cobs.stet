@@ -3,7 +3,9 @@
 // Stuffed bytes are a series of blocks. Each is a code from 1 to 255, and then code - 1 bytes that
 // aren't zero. A zero belongs after every block but the last, unless its code is 255.
 
+import arrays
 import masks
+import ./rows { Row }
 
 // The most bytes that a block holds after its code.
 const full_run = 254
@@ -12,7 +14,7 @@ const full_run = 254
 pub fn max_overhead(size: Int) -> Int { max(1, size.ceil_div(full_run)) }
 
 // Stuffs buffer[..size], and returns the size of the result, which is at the buffer's start too.
-pub fn stuff(edit buffer: [u8], size: Size) -> Size {
+pub inline fn stuff(edit buffer: [u8], size: Size) -> Size {
   require size + max_overhead(size) <= buffer.size
   claim size < result <= size + max_overhead(size)
   tested claim not buffer[..result].has(0)
@@ -43,83 +45,105 @@ inline fn stuff_short(edit buffer: [u8], size: Size) -> Size {
   size + 1
 }
 
-fn stuff_long(edit buffer: [u8], size: Size) -> Size {
-  require 0 < size, size + max_overhead(size) <= buffer.size
+// Four rows cover up to this many bytes, and a word has a bit for each of them.
+pub const max_medium_size = 64
+
+// Stuffs buffer[..size] into buffer[..size + 1], as if bytes that aren't zero filled the rest of
+// the buffer. The caller writes those afterward, so that they don't have to be read back.
+pub inline fn stuff_medium(edit buffer: [u8], size: Size) {
+  require rows.size <= size <= max_medium_size, size < buffer.size <= full_run
+
+  // The rows overlap as much as they have to, so that nothing branches on the size.
+  starts = [
+    0,
+    min(rows.size, size - rows.size),
+    min(2 * rows.size, size - rows.size),
+    size - rows.size,
+  ]
+  loaded: [Row; 4] = arrays.filled_by(i => rows.load(buffer, starts[i]))
+  var zeros: u64 = 0
+  for i in 0..4 {
+    rows.store(edit buffer, 1 + starts[i], loaded[i])
+    zeros |= u64(rows.zeros(loaded[i])) << starts[i]
+  }
+
+  // Text has few zeros, so two passes are made whether or not they have one to find, which saves a
+  // mispredicted branch. A pass that finds none writes a code that's corrected below.
+  var code_at = 0
+  for _ in 0..2 { code_at = close_block(edit buffer, code_at, edit zeros) }
+  while zeros != 0 { code_at = close_block(edit buffer, code_at, edit zeros) }
+  buffer[code_at] = u8(buffer.size - code_at)
+}
+
+// Closes a block at the first of the zeros, and returns the place for the next one's code.
+inline fn close_block(edit buffer: [u8], code_at: Size, edit zeros: u64) -> Size {
+  zero_at = 1 + masks.first_set_bit(zeros)
+  buffer[code_at] = u8(zero_at - code_at)
+  next_code_at = if zeros == 0 { code_at } else { zero_at }
+  zeros = masks.clear_first_set_bit(zeros)
+  next_code_at
+}
+
+simd fn stuff_long(edit buffer: [u8], size: Size) -> Size {
+  require rows.size <= size, size + max_overhead(size) <= buffer.size
   claim size < result <= size + max_overhead(size)
 
   // Moving the input up by the whole overhead keeps the writes behind the reads.
   var from = max_overhead(size), to = 1, code_at = 0
   end = from + size
+  last_row = rows.load(buffer, size - rows.size)
   buffer.copy_items(0, from, size)
   loop {
     // The block whose code goes at code_at isn't full yet, and nothing unread has been overwritten.
-    invariant 0 <= code_at < to <= code_at + full_run and to <= from
+    invariant 0 <= code_at < to <= code_at + full_run and to <= from <= end
 
     // Only a full block narrows the gap, and it's wide enough for all of those that are left.
     invariant (to - code_at - 1) + (end - from) <= (from - to + 1) * full_run
     decreases end - from
 
-    // No block can fill up before the end of this many bytes.
-    count = min(end - from, code_at + 1 + full_run - to)
-    if to < from { buffer.copy_items(from, to, count) }
-    code_at += close_blocks(edit buffer[code_at..to + count], to - code_at)
-    to += count
-    from += count
+    // Text may have no zeros at all, so a search comes first.
+    room = code_at + 1 + full_run - to
+    run = buffer[from..min(end, from + room)].find_or_end(0)
+    if to < from { buffer.copy_items(from, to, run) }
+    from += run
+    to += run
     buffer[code_at] = u8(to - code_at)
     if from == end { return to }
-    if to - code_at > full_run {
-      code_at = to
-      to += 1
-    }
-  }
-}
 
-const lanes = 16
+    code_at = to
+    to += 1
+    if run == room { continue }
 
-// bytes[0] is the place for a block's code, and the block has no zero before `start`. Each zero
-// from there on closes a block, and is the place for the next one's code. Returns the last such
-// place.
-inline fn close_blocks(edit bytes: [u8], start: Size) -> Size {
-  require 0 < start <= bytes.size <= 1 + full_run
-  claim result == 0 or start <= result < bytes.size
-
-  var code_at = 0, at = start
-  while at < bytes.size {
-    invariant start <= at and code_at < at
-
-    var zeros = zeros_from(bytes, at)
-    while zeros != 0 {
-      invariant code_at < at + lanes and (code_at == 0 or start <= code_at < bytes.size)
-      invariant every k in 0..64 {
-        if has_bit(zeros, k) { k < lanes and code_at < at + k < bytes.size }
+    // The next code has taken a zero's place. More are likely, so go by rows until a block is
+    // nearly full.
+    from += 1
+    if end - from < rows.size { continue }
+    while to + rows.size - code_at <= full_run {
+      left = end - from
+      if left < rows.size {
+        code_at = put_row(edit buffer, to + left - rows.size, last_row, rows.size - left, code_at)
+        buffer[code_at] = u8(to + left - code_at)
+        return to + left
       }
 
-      zero_at = at + masks.first_set_bit(zeros)
-      bytes[code_at] = u8(zero_at - code_at)
-      code_at = zero_at
-      zeros = masks.clear_first_set_bit(zeros)
+      code_at = put_row(edit buffer, to, rows.load(buffer, from), 0, code_at)
+      from += rows.size
+      to += rows.size
     }
-
-    at += lanes
   }
-
-  code_at
 }
 
-// Returns a bit for each zero in the `lanes` bytes from `at`, or in as many of them as there are.
-inline fn zeros_from(bytes: [u8], at: Size) -> u64 {
-  require at < bytes.size
-  claim every k in 0..64 {
-    if has_bit(result, k) { k < lanes and at + k < bytes.size }
-  }
+// Stuffs a row into buffer[to..], and returns the place for the code of the block that's left open.
+// That code is written as if its block ended with the row, and is corrected later. The first
+// `overlap` bytes have been stuffed before, and come out the same.
+inline fn put_row(edit buffer: [u8], to: Size, row: Row, overlap: Size, code_at: Size) -> Size {
+  require to + rows.size <= buffer.size, overlap <= rows.size
+  require code_at < to + overlap, to + rows.size - code_at <= full_run
 
-  if bytes.size < lanes {
-    return u64(masks.bitmask_x16(k => at + k < bytes.size and bytes[at + k] == 0))
-  }
-
-  // Near the end, this reads the last whole vector, and shifts out the bytes before `at`.
-  first = min(at, bytes.size - lanes)
-  u64(masks.bitmask_x16(k => bytes[first + k] == 0)) >> (at - first)
+  zeros = rows.zeros(row) & u16.wrap(0xffff << overlap)
+  rows.store(edit buffer, to, rows.stuff(row, rows.countdown).0)
+  buffer[code_at] = u8(to + zeros.trailing_zeros() - code_at)
+  if zeros == 0 { code_at } else { to + rows.size - 1 - zeros.leading_zeros() }
 }
 
 // Undoes the stuffing of the whole buffer, and returns the size of the result, which starts at

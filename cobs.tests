@@ -74,6 +74,13 @@ test "a zero in each place matches the plain version" {
   }
 }
 
+// This changes between rows and searches, at each alignment and with a gap behind the reads.
+test "frequent zeros around a long run match the plain version" (zeros: u64, before: u8, run: u16) {
+  frequent = plain.with_zeros(before, zeros, 1)
+  bytes = concat([frequent, run_of(run % 600), frequent])
+  expect stuffed(bytes) == plain.stuff(bytes)
+}
+
 test "nothing but zeros becomes nothing but ones, at every size" {
   for size in 0..600 {
     expect stuffed(List.filled(size, u8(0))) == List.filled(size + 1, u8(1))

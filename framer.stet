@@ -13,6 +13,7 @@ must only panic explicitly
 
 import ./checksum
 import ./cobs
+import ./rows
 import ./short
 
 pub const delimiter: u8 = 0
@@ -52,8 +53,24 @@ pub fn encode(edit buffer: [u8], message_size: Size) -> Size fails NoRoom {
   needed = max_frame_size(message_size)
   if buffer.size < needed { fail NoRoom { needed, buffer_size: buffer.size } }
 
-  buffer.store_le32(message_size, checksum.of(buffer[..message_size]))
-  stuffed_size = cobs.stuff(edit buffer[..needed - 1], message_size + checksum.size)
+  encode_any(edit buffer[..needed], message_size)
+}
+
+// This is kept apart so that `encode` is small enough to become part of its caller's loop.
+simd fn encode_any(edit buffer: [u8], message_size: Size) -> Size {
+  require buffer.size == max_frame_size(message_size)
+  claim message_size < result <= buffer.size and buffer[result - 1] == 0
+
+  sum = checksum.of(buffer[..message_size])
+  if rows.size <= message_size <= cobs.max_medium_size and not checksum.has_zero(sum) {
+    cobs.stuff_medium(edit buffer[..buffer.size - 1], message_size)
+    buffer.store_le32(1 + message_size, sum)
+    buffer[buffer.size - 1] = delimiter
+    return buffer.size
+  }
+
+  buffer.store_le32(message_size, sum)
+  stuffed_size = cobs.stuff(edit buffer[..buffer.size - 1], message_size + checksum.size)
   buffer[stuffed_size] = delimiter
   stuffed_size + 1
 }

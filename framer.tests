@@ -29,7 +29,7 @@ test "encoding a short message matches the plain version, wherever its zeros are
   zeros: u64,
   seed: Int,
 ) {
-  for size in 0..=18 {
+  for size in 0..=70 {
     message = plain.with_zeros(size, zeros, seed)
     expect frame_of(message) == plain.frame(message)
   }

@@ -1,5 +1,8 @@
 // Byte stuffing within one vector, with no branch on the bytes.
 
+import arrays
+import masks
+
 pub const size = 16
 
 pub type Row = [u8; size]
@@ -10,6 +13,26 @@ pub inline fn of_words(first: u64, second: u64) -> Row {
   row.store_le64(8, second)
   row
 }
+
+pub inline fn load(bytes: [u8], at: Size) -> Row {
+  require at + size <= bytes.size
+
+  var row = [u8(0); size]
+  for k in 0..size { row[k] = bytes[at + k] }
+  row
+}
+
+pub inline fn store(edit bytes: [u8], at: Size, row: Row) {
+  require at + size <= bytes.size
+
+  for k in 0..size { bytes[at + k] = row[k] }
+}
+
+// Returns a bit for each zero.
+pub inline fn zeros(row: Row) -> u16 { masks.bitmask_x16(k => row[k] == 0) }
+
+// How far each lane is from the end of its row.
+pub const countdown: Row = arrays.filled_by(k => u8(size - k))
 
 // Replaces each zero by the distance to the next, or to some end beyond the row, given each lane's
 // distance to that end. Also returns the first zero's distance to the end, or 0 if there's none.

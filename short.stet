@@ -12,7 +12,7 @@ pub const max_size = 16
 pub const overhead = 6
 
 // Turns the message at the start of `frame` into a frame that fills it. If the checksum has a zero,
-// as one in 64 does, this changes nothing and returns false.
+// this changes nothing and returns false.
 pub inline fn encode(edit frame: [u8]) -> Bool {
   require min_size + overhead <= frame.size <= max_size + overhead
 
@@ -20,7 +20,7 @@ pub inline fn encode(edit frame: [u8]) -> Bool {
   first = frame.load_le64(0)
   last = frame.load_le64(size - 8)
   sum = checksum.of_two_words(max_size - size, checksum.padded(first, max_size - size), last)
-  if has_zero_byte(sum) { return false }
+  if checksum.has_zero(sum) { return false }
 
   // The lanes of `first` that overlap `last` get wrong codes, so `last` has to be stored after it.
   (stuffed, farthest) = rows.stuff(rows.of_words(first, last), distances_to_end[size - min_size])
@@ -36,5 +36,3 @@ pub inline fn encode(edit frame: [u8]) -> Bool {
 const distances_to_end: [Row; max_size - min_size + 1] = arrays.filled_by(extra => {
   arrays.filled_by(k => u8(checksum.size + if k < 8 { min_size + extra - k } else { 16 - k }))
 })
-
-inline fn has_zero_byte(word: u32) -> Bool { (word -% 0x0101_0101) & ~word & 0x8080_8080 != 0 }
