@@ -2,6 +2,7 @@
 
 import arrays
 import crc
+import hint
 import cpu/simd
 
 pub const size = 4
@@ -15,7 +16,7 @@ const seed = crc.crc32c(0, "kiln")
 const min_folded_size = 256
 
 pub inline fn of(message: [u8]) -> u32 {
-  if message.size >= min_folded_size { return crc.crc32c(seed, message) }
+  if message.size >= min_folded_size { return of_long(message) }
   if message.size < 8 {
     return finish(start(message.load_le64_padded(), 8 - message.size))
   }
@@ -27,6 +28,11 @@ pub inline fn of(message: [u8]) -> u32 {
   }
 
   finish(register)
+}
+
+fn of_long(message: [u8]) -> u32 {
+  hint.no_inline()
+  crc.crc32c(seed, message)
 }
 
 // How many zeros have been put in front of a message, to make it a whole number of words.

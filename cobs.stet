@@ -149,13 +149,70 @@ inline fn put_row(edit buffer: [u8], to: Size, row: Row, overlap: Size, code_at:
 // Undoes the stuffing of the whole buffer, and returns the size of the result, which starts at
 // buffer[1] so that its bytes seldom have to move. Returns none if the bytes aren't whole blocks.
 // The caller has cut the stream at its zeros, so a zero inside a block isn't looked for.
-pub fn unstuff(edit buffer: [u8]) -> Size? {
+pub inline fn unstuff(edit buffer: [u8]) -> Size? {
+  claim if result is some(size) { size < buffer.size }
+
+  if 0 < buffer.size <= max_hopped_size {
+    if unstuff_by_hops(edit buffer) { buffer.size - 1 } else { none }
+  } else {
+    unstuff_long(edit buffer)
+  }
+}
+
+// Up to this size, there's too little to gain from rows.
+const max_hopped_size = 80
+
+// With no full block, no byte moves, and each code becomes a zero. Returns whether the codes lead
+// to the buffer's end.
+inline fn unstuff_by_hops(edit buffer: [u8]) -> Bool {
+  require 0 < buffer.size <= full_run
+
+  // Text has few zeros, so two hops are made whether or not there's a code to hop from, which saves
+  // a mispredicted branch. Beyond the end, they find the first code's zero, and stay where they
+  // are.
+  var at = Int(replace(edit buffer[0], 0))
+  for _ in 0..2 {
+    at += replace(edit buffer[if at < buffer.size { at } else { 0 }], 0)
+  }
+
+  while at < buffer.size {
+    code = replace(edit buffer[at], 0)
+    if code == 0 { return false }
+    at += code
+  }
+
+  at == buffer.size
+}
+
+// A block that's shorter than this suggests that zeros are frequent, and rows would be faster.
+const min_hopped_run = 8
+
+// A row whose last block goes this far beyond it suggests that they no longer are. It's also
+// nearer than a full block's end, and than the last place that a row can tell from the others.
+const max_run_beyond_row = 64
+
+inline fn unstuff_long(edit buffer: [u8]) -> Size? {
   claim if result is some(size) { size < buffer.size }
 
   var code = try buffer.first(), from = 1, to = 1
   loop {
-    run = Int(code) - 1
-    if run < 0 or run > buffer.size - from { return none }
+    var run = Int(code) - 1
+    if run < 0 { return none }
+    if run < min_hopped_run {
+      var entry = [rows.first_place + u8(run); 2 * rows.size]
+      while from + rows.size <= buffer.size {
+        (row, exit) = rows.unstuff(rows.twins(rows.load(buffer, from)), entry)
+        if not (0 <= Int(exit[0]) - rows.end_place < max_run_beyond_row) { break }
+        rows.store(edit buffer, to, row)
+        for k in 0..2 * rows.size { entry[k] = exit[k] -% rows.size }
+        from += rows.size
+        to += rows.size
+      }
+
+      run = Int(entry[0]) - rows.first_place
+    }
+
+    if run > buffer.size - from { return none }
     if to < from { buffer.copy_items(from, to, run) }
     to += run
     from += run

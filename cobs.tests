@@ -79,10 +79,22 @@ test "frequent zeros around a long run match the plain version" (zeros: u64, bef
   frequent = plain.with_zeros(before, zeros, 1)
   bytes = concat([frequent, run_of(run % 600), frequent])
   expect stuffed(bytes) == plain.stuff(bytes)
+  expect unstuffed(plain.stuff(bytes)) == bytes
 }
 
-test "nothing but zeros becomes nothing but ones, at every size" {
+test "a changed byte among frequent zeros is unstuffed as the plain version does" (
+  zeros: u64,
+  at: u8,
+  byte: u8,
+) {
+  var bytes = plain.stuff(plain.with_zeros(300, zeros, 1))
+  bytes[at] = byte
+  expect unstuffed(bytes) == plain.unstuff(bytes)
+}
+
+test "nothing but zeros becomes nothing but ones and back, at every size" {
   for size in 0..600 {
     expect stuffed(List.filled(size, u8(0))) == List.filled(size + 1, u8(1))
+    expect unstuffed(List.filled(size + 1, u8(1))) == List.filled(size, u8(0))
   }
 }

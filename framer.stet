@@ -11,6 +11,8 @@ pub module
 // Every index and sum has to be proved safe, so that no bytes from the line can cause a crash.
 must only panic explicitly
 
+import hint
+import masks
 import ./checksum
 import ./cobs
 import ./rows
@@ -85,62 +87,169 @@ pub data Counts {
 
 pub fn Counts.dropped(self) -> Int { @malformed + @too_long + @bad_checksum }
 
+// A fragment is searched and copied this many bytes at a time.
+const window = 32
+
 // Finds the messages in a stream that arrives in fragments.
 pub type Decoder {
   max_message_size: Size,
-  buffer: List<u8>,  // It holds the unfinished frame, still stuffed, and never grows.
-  filled: Size = 0,
-  has_overflowed: Bool = false,
+
+  // It holds the unfinished frame, still stuffed, and never grows. There's a spare window at each
+  // end, so that a whole window can be copied in even if only part of it is wanted.
+  buffer: List<u8>,
+
+  filled: Size = 0,  // This stops at `too_long_size()`.
   pub readonly counts: Counts = Counts {},
-} where filled <= buffer.size
+} where filled + 2 * window <= buffer.size
 
 // Makes a decoder for messages of up to this size. This is the only call that allocates.
 pub fn Decoder.new(max_message_size: Size) -> Decoder {
   // The delimiter isn't stored. Its byte is for the empty block that some encoders add to a full
   // one.
-  Decoder { max_message_size, buffer: List.filled(max_frame_size(max_message_size), u8(0)) }
+  too_long_size = max_frame_size(max_message_size) + 1
+  Decoder { max_message_size, buffer: List.filled(too_long_size + 2 * window, u8(0)) }
 }
+
+// From this size on, a frame is too long, whatever is in it.
+inline fn Decoder.too_long_size(self) -> Size { @buffer.size - 2 * window }
 
 // Takes the stream's next bytes, and calls `deliver` with each message that they complete. The
 // message is lent from the decoder's buffer, so copy it to keep it. `deliver` has to catch its own
 // failures, since one that passed through here would lose the rest of the fragment.
-pub fn Decoder.feed(edit self, fragment: [u8], deliver: fn([u8])) {
+pub simd fn Decoder.feed(edit self, fragment: [u8], deliver: fn([u8])) {
   // Whatever came before a delimiter, the decoder is then at the start of a frame, with all its
   // room.
-  claim if fragment.last() == delimiter { @filled == 0 and not @has_overflowed }
+  claim if fragment.last() == delimiter { @filled == 0 }
   claim @buffer.size == old @buffer.size and @max_message_size == old @max_message_size
 
-  var rest = fragment
+  var at: Size = 0
   loop {
-    end = rest.find_or_end(delimiter)
-    @store(rest[..end])
-    if end == rest.size { return }
-    if @end_frame() is some(size) { deliver(@buffer[1..1 + size]) }
-    rest = rest[end + 1..]
+    end = @store_until_delimiter(fragment, at)
+    if end == fragment.size { return }
+    @end_stored_frame(deliver)
+    at = @pass_short_frames(fragment, end + 1, deliver)
   }
 }
 
-inline fn Decoder.store(edit self, bytes: [u8]) {
-  if bytes.size > @buffer.size - @filled {
-    @has_overflowed = true
-  } else {
-    @buffer[@filled..@filled + bytes.size].copy_from(bytes)
-    @filled += bytes.size
+// Adds to the unfinished frame, and returns where the next delimiter is, or the fragment's size.
+inline fn Decoder.store_until_delimiter(edit self, fragment: [u8], from: Size) -> Size {
+  require from <= fragment.size
+  claim from <= result <= fragment.size
+
+  var at = from, filled = @filled
+  if fragment.size < window {
+    while at < fragment.size and fragment[at] != delimiter {
+      @buffer[window + filled] = fragment[at]
+      filled = min(filled + 1, @too_long_size())
+      at += 1
+    }
+
+    @filled = filled
+    return at
+  }
+
+  loop {
+    // The fragment's last window may begin before `at`. Those bytes have been stored already, or
+    // they come before the frame and land in the spare window.
+    first = min(at, fragment.size - window)
+    to = window + filled - (at - first)
+    @buffer[to..to + window].copy_from(fragment[first..first + window])
+    run = ((delimiters_in_window(fragment, first) | (1 << window)) >> (at - first)).trailing_zeros()
+    if run < window {
+      @filled = min(filled + run, @too_long_size())
+      return at + run
+    }
+
+    filled = min(filled + window, @too_long_size())
+    at += window
   }
 }
 
-// Counts the stored frame, and makes ready for the next. If the frame is good, this returns the
-// size of its message, which starts at buffer[1].
-inline fn Decoder.end_frame(edit self) -> Size? {
-  stuffed_size = replace(edit @filled, 0)
-  if replace(edit @has_overflowed, false) {
+// Opens short frames straight from the fragment, and returns the start of the first that's of
+// another size or unfinished.
+inline fn Decoder.pass_short_frames(
+  edit self,
+  fragment: [u8],
+  from: Size,
+  deliver: fn([u8]),
+) -> Size {
+  require from <= fragment.size
+  claim from <= result <= fragment.size
+
+  if fragment.size < window { return from }
+
+  // This covers at least a window from `at`. It's topped up a frame ahead, so that finding a
+  // frame's end doesn't wait for a load whose address depends on the one before.
+  var at = from, delimiters = delimiters_from(fragment, at)
+  loop {
+    size = delimiters.trailing_zeros()
+    if not @is_short(size) { return at }
+    delimiters = (delimiters | (delimiters_from(fragment, at + window) << window)) >> (size + 1)
+    @end_short_frame(short.open(fragment[at..at + size]), size, deliver)
+    at += size + 1
+  }
+}
+
+// Returns a bit for each delimiter in the window from `at`, or in as much of it as there is.
+inline fn delimiters_from(fragment: [u8], at: Size) -> u64 {
+  require window <= fragment.size, at < fragment.size + window
+
+  first = min(at, fragment.size - window)
+  delimiters_in_window(fragment, first) >> (at - first)
+}
+
+inline fn delimiters_in_window(fragment: [u8], first: Size) -> u64 {
+  require first + window <= fragment.size
+
+  u64(masks.bitmask_x32(k => fragment[first + k] == delimiter))
+}
+
+inline fn Decoder.is_short(self, frame_size: Size) -> Bool {
+  short.min_size <= short.message_size(frame_size) <= min(short.max_size, @max_message_size)
+}
+
+// Counts the stored frame, delivers its message if it's good, and makes ready for the next.
+inline fn Decoder.end_stored_frame(edit self, deliver: fn([u8])) {
+  size = replace(edit @filled, 0)
+  if @is_short(size) {
+    @end_short_frame(short.open(@buffer[window..window + size]), size, deliver)
+  } else if @end_other_frame(size) is some(message_size) {
+    deliver(@buffer[window + 1..window + 1 + message_size])
+  }
+}
+
+inline fn Decoder.end_short_frame(
+  edit self,
+  opened: short.Opened,
+  frame_size: Size,
+  deliver: fn([u8]),
+) {
+  require @is_short(frame_size)
+
+  match opened {
+    :message(row) => {
+      @counts.delivered += 1
+      rows.store(edit @buffer, 0, row)
+      deliver(@buffer[rows.size - short.message_size(frame_size)..rows.size])
+    }
+    :malformed => @counts.malformed += 1
+    :bad_checksum => @counts.bad_checksum += 1
+  }
+}
+
+// Counts a stored frame. If it's good, this returns the size of its message, which starts one byte
+// after the frame did. It's kept out of `feed`, which is built again for each caller's `deliver`.
+simd fn Decoder.end_other_frame(edit self, frame_size: Size) -> Size? {
+  claim if result is some(size) { size < frame_size < @too_long_size() }
+
+  hint.no_inline()
+  if frame_size == 0 { return none }  // Zeros in a row are an idle line.
+  if frame_size >= @too_long_size() {
     @counts.too_long += 1
     return none
   }
 
-  if stuffed_size == 0 { return none }  // Zeros in a row are an idle line.
-
-  match open(edit @buffer[..stuffed_size], @max_message_size) {
+  match open(edit @buffer[window..window + frame_size], @max_message_size) {
     :message(size) => {
       @counts.delivered += 1
       return size

@@ -1,4 +1,5 @@
 import crc
+import random
 import ./plain { Piece, run_of }
 
 // The buffer has no more room than `max_frame_size` asks for.
@@ -47,10 +48,11 @@ fn messages_with_zeros_in_checksums(size: Size) -> List<List<u8>> {
   })
 }
 
-test "a zero in each place of the checksum is stuffed" {
+test "a zero in each place of the checksum is stuffed and unstuffed" {
   for size in [7, 8, 9, 12, 15, 16, 17, 40] {
     for message in messages_with_zeros_in_checksums(size) {
       expect frame_of(message) == plain.frame(message)
+      expect receive(frame_of(message).repeat(4), size).messages == List.filled(4, message)
     }
   }
 }
@@ -103,7 +105,7 @@ test "a clean line gives back every message, however it's chopped" (
 }
 
 test "a message at the limit gets through a byte at a time, and a longer one doesn't" {
-  for limit in [0, 1, 27, 28, 29, 249, 250, 251, 252, 503, 504, 505] {
+  for limit in [0, 1, 7, 8, 15, 16, 27, 28, 29, 249, 250, 251, 252, 503, 504, 505] {
     for bytes in [run_of(limit + 1), List.filled(limit + 1, u8(0))] {
       stream = frame_of(bytes) + frame_of(bytes[..limit])
       received = receive(stream, limit, List.filled(stream.size, u8(1)))
@@ -156,12 +158,7 @@ fn stream_of(traffic: [Traffic]) -> List<u8> {
 
 type Limit = Int where 0 <= it <= 800
 
-test "a noisy line matches the plain version, however it's chopped" (
-  traffic: List<Traffic>,
-  limit: Limit,
-  fragment_sizes: List<u8>,
-) {
-  stream = stream_of(traffic)
+fn plainly_received(stream: [u8], limit: Size) -> Received {
   verdicts = plain.verdicts(stream, limit)
   messages = verdicts.filter_map(v => if v is :message(message) { copy message } else { none })
   counts = Counts {
@@ -171,7 +168,52 @@ test "a noisy line matches the plain version, however it's chopped" (
     bad_checksum: verdicts.count(v => v is :bad_checksum),
   }
 
-  expect receive(stream, limit, fragment_sizes) == Received { messages, counts }
+  Received { messages, counts }
+}
+
+test "a noisy line matches the plain version, however it's chopped" (
+  traffic: List<Traffic>,
+  limit: Limit,
+  fragment_sizes: List<u8>,
+) {
+  stream = stream_of(traffic)
+  expect receive(stream, limit, fragment_sizes) == plainly_received(stream, limit)
+}
+
+// Returns 40 frames, mostly of about the size that fits a row. A few are damaged, often by a byte
+// that's small enough to be a code.
+fn busy_stream(edit rng: random.Rng) -> List<u8> {
+  var stream = List<u8>()
+  for _ in 0..40 {
+    size = if rng.chance(0.8) { 6 + rng.below(13) } else { rng.below(100) }
+    zeros = if rng.chance(0.5) { rng.next() & rng.next() } else { rng.next() | rng.next() }
+    var frame = plain.frame(plain.with_zeros(size, zeros, rng.below(1000)))
+    if rng.chance(0.2) {
+      frame[rng.below(frame.size)] = u8(rng.below(if rng.chance(0.7) { 24 } else { 256 }))
+    }
+
+    stream.extend(frame)
+  }
+
+  stream
+}
+
+test "a busy line of short frames matches the plain version, however it's chopped" (seed: Int) {
+  var rng = random.new(seed)
+  stream = busy_stream(edit rng)
+  limit = if rng.chance(0.5) { rng.below(20) } else { 100 }
+  largest_fragment = if rng.chance(0.5) { 70 } else { 255 }
+  fragment_sizes = List.filled_by(30, _ => u8(rng.below(largest_fragment + 1)))
+  expect receive(stream, limit, fragment_sizes) == plainly_received(stream, limit)
+}
+
+// This crosses the edges of windows, and the size below which a fragment goes a byte at a time.
+test "a stream that's cut at each place gives the same messages" {
+  messages = [16, 8, 60, 12, 3, 9].map(size => plain.with_zeros(size, 0x2409, size))
+  stream = messages.flat_map(message => plain.frame(message))
+  for cut in 0..=stream.size {
+    expect receive(stream, 60, [u8(cut)]) == Received { messages, counts: Counts { delivered: 6 } }
+  }
 }
 
 test "the first intact frame after a delimiter gets through" (

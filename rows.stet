@@ -1,7 +1,8 @@
-// Byte stuffing within one vector, with no branch on the bytes.
+// Stuffing and unstuffing within one vector, with no branch on the bytes.
 
 import arrays
 import masks
+import cpu/simd
 
 pub const size = 16
 
@@ -59,4 +60,61 @@ inline fn max_with_later(row: Row, step: Size) -> Row {
   }
 
   larger
+}
+
+// A row twice over, since unstuffing works out a bit for each of 16 lanes, and a lane holds only 8.
+// A shuffle treats each half as a row of its own.
+pub type Twins = [u8; 2 * size]
+
+pub inline fn twins(row: Row) -> Twins {
+  var both = [u8(0); 2 * size]
+  for k in 0..2 * size { both[k] = row[k % size] }
+  both
+}
+
+// A *place* is a lane's number plus `first_place`. Given a place, a shuffle reads that lane, or
+// gives zero if the place is beyond the row, since its top bit is then set. 255 stands for any
+// place from there on.
+pub const first_place: u8 = 0x70
+pub const end_place: u8 = first_place + size
+
+const places: Twins = arrays.filled_by(k => first_place + u8(k % size))
+
+// Moves each place on by its distance.
+pub inline fn advanced(from: Twins, distances: Twins) -> Twins {
+  var to = from
+  for k in 0..2 * size { to[k] = u8(min(u16(from[k]) + u16(distances[k]), 255)) }
+  to
+}
+
+// The first twin has a bit for each of the first 8 lanes, and the second for each of the others.
+const own_bits: Twins = arrays.filled_by(k => if k < 8 or k >= 24 { u8(1) << (k % 8) } else { 0 })
+
+// Follows the codes from the one whose place is in every lane of `entry`, and turns each into a
+// zero. Returns the row, and in every lane the first place beyond it that the codes lead to. If a
+// code is zero, that's its own place instead.
+pub inline fn unstuff(row: Twins, entry: Twins) -> (Row, Twins) {
+  // Each lane is taken to be a code, and knows where some number of hops from it lead, and which
+  // lanes they leave from. Each pass doubles that number, from 1 to 16.
+  var targets = advanced(places, row), visited = own_bits
+  for _ in 0..4 {
+    more = simd.shuffle_u8x32(visited, targets)
+    for k in 0..2 * size { visited[k] |= more[k] }
+    targets = followed(targets, targets)
+  }
+
+  var codes = simd.shuffle_u8x32(visited, entry), unstuffed = [u8(0); size]
+  for k in 0..2 * size { codes[k] &= own_bits[k] }
+  for k in 0..size {
+    unstuffed[k] = if codes[k] | codes[k + size] == 0 { row[k] } else { 0 }
+  }
+
+  (unstuffed, followed(entry, targets))
+}
+
+// Replaces each place in the row by its target, which is never before it.
+inline fn followed(from: Twins, targets: Twins) -> Twins {
+  var to = simd.shuffle_u8x32(targets, from)
+  for k in 0..2 * size { to[k] = max(to[k], from[k]) }
+  to
 }

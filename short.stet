@@ -2,8 +2,10 @@
 // overlap. They fit in one vector, so nothing here branches on its size or on where its zeros are.
 
 import arrays
+import hint
+import cpu/simd
 import ./checksum
-import ./rows { Row }
+import ./rows { Row, Twins }
 
 pub const min_size = 8
 pub const max_size = 16
@@ -35,4 +37,68 @@ pub inline fn encode(edit frame: [u8]) -> Bool {
 // For each size, how far each byte of the two words is from the delimiter.
 const distances_to_end: [Row; max_size - min_size + 1] = arrays.filled_by(extra => {
   arrays.filled_by(k => u8(checksum.size + if k < 8 { min_size + extra - k } else { 16 - k }))
+})
+
+// A message is in the last lanes of its row.
+pub type Opened = message(Row) | malformed | bad_checksum
+
+// Unstuffs and checks a frame that has no delimiter.
+pub inline fn open(frame: [u8]) -> Opened {
+  require min_size <= message_size(frame.size) <= max_size
+
+  size = message_size(frame.size)
+  layout = layouts[size - min_size]
+  words = rows.twins(rows.of_words(frame.load_le64(1), frame.load_le64(1 + size - 8)))
+  entry = rows.advanced(layout.first_code_place, [frame[0]; 2 * rows.size])
+  (message, exit) = rows.unstuff(simd.shuffle_u8x32(words, layout.sources), entry)
+
+  var sum = frame.load_le32(1 + size)
+  if exit[0] != rows.end_place + checksum.size {
+    hint.cold_path()
+    sum = unstuffed_checksum(sum, Int(exit[0]) - rows.end_place) else return :malformed
+  }
+
+  if sum != checksum.of_two_words(max_size - size, message.load_le64(0), message.load_le64(8)) {
+    return :bad_checksum
+  }
+
+  :message(message)
+}
+
+// The size of the message in a frame that has no delimiter and no full block.
+pub inline fn message_size(frame_size: Size) -> Int { frame_size - 1 - checksum.size }
+
+// Follows the codes from one of the checksum's bytes, or returns none if they miss its end.
+inline fn unstuffed_checksum(stuffed: u32, first_code_at: Int) -> u32? {
+  var sum = stuffed, at = first_code_at
+  while 0 <= at < checksum.size {
+    code = (sum >> (8 * at)) & 0xff
+    if code == 0 { return none }
+    sum ^= code << (8 * at)
+    at += code
+  }
+
+  if at == checksum.size { sum } else { none }
+}
+
+// How a message of some size is put at the end of a row, after zeros, as its checksum needs it.
+type Layout {
+  sources: Twins,           // The byte of the two words that each lane takes, or `end_place`.
+  first_code_place: Twins,  // This is just before the message, and may be before the row.
+}
+
+const layouts: [Layout; max_size - min_size + 1] = arrays.filled_by(extra => {
+  padding = max_size - min_size - extra
+  sources: Row = arrays.filled_by(k => {
+    if k < padding {
+      rows.end_place
+    } else {
+      u8(if k < 8 { k - padding } else { k })
+    }
+  })
+
+  Layout {
+    sources: rows.twins(sources),
+    first_code_place: [u8(rows.first_place + padding - 1); 2 * rows.size],
+  }
 })
