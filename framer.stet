@@ -87,8 +87,12 @@ pub data Counts {
 
 pub fn Counts.dropped(self) -> Int { @malformed + @too_long + @bad_checksum }
 
-// A fragment is searched and copied this many bytes at a time.
+// A fragment is searched and copied a window at a time, or a word at a time if it's smaller.
 const window = 32
+const word_size = 8
+
+// After this many bytes with no delimiter, the library's search and copy are faster.
+const max_size_by_steps = 256
 
 // Finds the messages in a stream that arrives in fragments.
 pub type Decoder {
@@ -116,13 +120,21 @@ inline fn Decoder.too_long_size(self) -> Size { @buffer.size - 2 * window }
 // Takes the stream's next bytes, and calls `deliver` with each message that they complete. The
 // message is lent from the decoder's buffer, so copy it to keep it. `deliver` has to catch its own
 // failures, since one that passed through here would lose the rest of the fragment.
-pub simd fn Decoder.feed(edit self, fragment: [u8], deliver: fn([u8])) {
+pub fn Decoder.feed(edit self, fragment: [u8], deliver: fn([u8])) {
   // Whatever came before a delimiter, the decoder is then at the start of a frame, with all its
   // room.
   claim if fragment.last() == delimiter { @filled == 0 }
   claim @buffer.size == old @buffer.size and @max_message_size == old @max_message_size
 
-  var at: Size = 0
+  // A few bytes seldom complete a frame, so they're stored without the cost of a call.
+  stored = if fragment.size < word_size { @store_by_bytes(fragment, 0) } else { 0 }
+  if stored < fragment.size { @feed_from(fragment, stored, deliver) }
+}
+
+simd fn Decoder.feed_from(edit self, fragment: [u8], from: Size, deliver: fn([u8])) {
+  require from < fragment.size
+
+  var at = from
   loop {
     end = @store_until_delimiter(fragment, at)
     if end == fragment.size { return }
@@ -136,33 +148,67 @@ inline fn Decoder.store_until_delimiter(edit self, fragment: [u8], from: Size) -
   require from <= fragment.size
   claim from <= result <= fragment.size
 
-  var at = from, filled = @filled
-  if fragment.size < window {
-    while at < fragment.size and fragment[at] != delimiter {
-      @buffer[window + filled] = fragment[at]
-      filled = min(filled + 1, @too_long_size())
-      at += 1
-    }
+  if fragment.size >= window { return @store_by_steps(fragment, from, window) }
+  if fragment.size >= word_size { return @store_by_steps(fragment, from, word_size) }
+  @store_by_bytes(fragment, from)
+}
 
-    @filled = filled
-    return at
+inline fn Decoder.store_by_bytes(edit self, fragment: [u8], from: Size) -> Size {
+  require from <= fragment.size
+  claim from <= result <= fragment.size
+
+  var at = from
+  while at < fragment.size and fragment[at] != delimiter {
+    @buffer[window + @filled] = fragment[at]
+    @filled = min(@filled + 1, @too_long_size())
+    at += 1
   }
 
+  at
+}
+
+inline fn Decoder.store_by_steps(edit self, fragment: [u8], from: Size, step: Size) -> Size {
+  require from <= fragment.size, step == window or step == word_size, step <= fragment.size
+  claim from <= result <= fragment.size
+
+  var at = from, filled = @filled
   loop {
-    // The fragment's last window may begin before `at`. Those bytes have been stored already, or
-    // they come before the frame and land in the spare window.
-    first = min(at, fragment.size - window)
+    // The fragment's last step may begin before `at`. Those bytes have been stored already, or they
+    // come before the frame and land in the spare window.
+    first = min(at, fragment.size - step)
     to = window + filled - (at - first)
-    @buffer[to..to + window].copy_from(fragment[first..first + window])
-    run = ((delimiters_in_window(fragment, first) | (1 << window)) >> (at - first)).trailing_zeros()
-    if run < window {
+    @buffer[to..to + step].copy_from(fragment[first..first + step])
+    delimiters = if step == window {
+      delimiters_in_window(fragment, first)
+    } else {
+      u64(rows.zeros(rows.of_words(fragment.load_le64(first), 0)))
+    }
+
+    run = ((delimiters | (1 << step)) >> (at - first)).trailing_zeros()
+    if run < step {
       @filled = min(filled + run, @too_long_size())
       return at + run
     }
 
-    filled = min(filled + window, @too_long_size())
-    at += window
+    filled = min(filled + step, @too_long_size())
+    at += step
+    if at == fragment.size or at - from > max_size_by_steps { break }
   }
+
+  @filled = filled
+  if at == fragment.size { at } else { @store_by_search(fragment, at) }
+}
+
+fn Decoder.store_by_search(edit self, fragment: [u8], from: Size) -> Size {
+  require from <= fragment.size
+  claim from <= result <= fragment.size
+
+  hint.no_inline()
+  run = fragment[from..].find_or_end(delimiter)
+  count = min(run, @too_long_size() - @filled)
+  @buffer[window + @filled..window + @filled + count].copy_from(fragment[from..from + count])
+  @filled += count
+  from + run
 }
 
 // Opens short frames straight from the fragment, and returns the start of the first that's of

@@ -207,7 +207,20 @@ test "a busy line of short frames matches the plain version, however it's choppe
   expect receive(stream, limit, fragment_sizes) == plainly_received(stream, limit)
 }
 
-// This crosses the edges of windows, and the size below which a fragment goes a byte at a time.
+test "a long frame gets through in fragments of each size, unless it's too long" {
+  message = plain.with_zeros(700, 0x8001, 1)
+  stream = concat([plain.frame(message + [7, 7, 7]), plain.frame(message)])
+  for size in [1, 7, 8, 9, 16, 31, 32, 33, 64, 255, 256, 288, 289, 800] {
+    var decoder = Decoder.new(message.size)
+    for fragment in stream.chunks(size) {
+      decoder.feed(fragment, received => if received != message { panic("the message changed") })
+    }
+
+    expect decoder.counts == Counts { delivered: 1, too_long: 1 }
+  }
+}
+
+// This crosses the edges of windows, and the sizes below which a fragment goes by words and bytes.
 test "a stream that's cut at each place gives the same messages" {
   messages = [16, 8, 60, 12, 3, 9].map(size => plain.with_zeros(size, 0x2409, size))
   stream = messages.flat_map(message => plain.frame(message))
