@@ -70,18 +70,39 @@ pub inline fn stuff_medium(edit buffer: [u8], size: Size) {
   // Text has few zeros, so two passes are made whether or not they have one to find, which saves a
   // mispredicted branch. A pass that finds none writes a code that's corrected below.
   var code_at = 0
-  for _ in 0..2 { code_at = close_block(edit buffer, code_at, edit zeros) }
-  while zeros != 0 { code_at = close_block(edit buffer, code_at, edit zeros) }
+  for _ in 0..2 {
+    invariant are_ahead(zeros, code_at, size)
+
+    code_at = close_block(edit buffer[..size + 1], code_at, edit zeros)
+  }
+
+  while zeros != 0 {
+    invariant are_ahead(zeros, code_at, size)
+
+    code_at = close_block(edit buffer[..size + 1], code_at, edit zeros)
+  }
+
   buffer[code_at] = u8(buffer.size - code_at)
 }
 
 // Closes a block at the first of the zeros, and returns the place for the next one's code.
 inline fn close_block(edit buffer: [u8], code_at: Size, edit zeros: u64) -> Size {
+  proved require are_ahead(zeros, code_at, buffer.size - 1) and buffer.size <= max_medium_size + 1
+  claim are_ahead(zeros, result, buffer.size - 1)
+  claim old zeros == 0 or zeros < old zeros
+
   zero_at = 1 + masks.first_set_bit(zeros)
   buffer[code_at] = u8(zero_at - code_at)
   next_code_at = if zeros == 0 { code_at } else { zero_at }
   zeros = masks.clear_first_set_bit(zeros)
   next_code_at
+}
+
+// The zeros that are left are among the `size` bytes, and come after the open block's code.
+spec fn are_ahead(zeros: u64, code_at: Int, size: Int) -> Bool {
+  0 <= code_at <= size and every k in 0..64 {
+    if has_bit(zeros, k) { code_at <= k < size }
+  }
 }
 
 simd fn stuff_long(edit buffer: [u8], size: Size) -> Size {
@@ -193,6 +214,7 @@ const max_run_beyond_row = 64
 
 inline fn unstuff_long(edit buffer: [u8]) -> Size? {
   claim if result is some(size) { size < buffer.size }
+  claim terminates
 
   var code = try buffer.first(), from = 1, to = 1
   loop {

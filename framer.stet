@@ -133,11 +133,17 @@ pub fn Decoder.feed(edit self, fragment: [u8], deliver: fn([u8])) {
 
 simd fn Decoder.feed_from(edit self, fragment: [u8], from: Size, deliver: fn([u8])) {
   require from < fragment.size
+  claim if fragment.last() == delimiter { @filled == 0 }
+  claim @buffer.size == old @buffer.size and @max_message_size == old @max_message_size
 
   var at = from
   loop {
+    invariant at <= fragment.size
+    invariant at < fragment.size or @filled == 0
+    decreases fragment.size - at
+
     end = @store_until_delimiter(fragment, at)
-    if end == fragment.size { return }
+    if end >= fragment.size { return }
     @end_stored_frame(deliver)
     at = @pass_short_frames(fragment, end + 1, deliver)
   }
@@ -147,6 +153,7 @@ simd fn Decoder.feed_from(edit self, fragment: [u8], from: Size, deliver: fn([u8
 inline fn Decoder.store_until_delimiter(edit self, fragment: [u8], from: Size) -> Size {
   require from <= fragment.size
   claim from <= result <= fragment.size
+  claim @has_stored(old self, fragment, from, result)
 
   if fragment.size >= window { return @store_by_steps(fragment, from, window) }
   if fragment.size >= word_size { return @store_by_steps(fragment, from, word_size) }
@@ -156,9 +163,12 @@ inline fn Decoder.store_until_delimiter(edit self, fragment: [u8], from: Size) -
 inline fn Decoder.store_by_bytes(edit self, fragment: [u8], from: Size) -> Size {
   require from <= fragment.size
   claim from <= result <= fragment.size
+  claim @has_stored(old self, fragment, from, result)
 
   var at = from
   while at < fragment.size and fragment[at] != delimiter {
+    invariant @has_stored(old self, fragment, from, at)
+
     @buffer[window + @filled] = fragment[at]
     @filled = min(@filled + 1, @too_long_size())
     at += 1
@@ -170,21 +180,20 @@ inline fn Decoder.store_by_bytes(edit self, fragment: [u8], from: Size) -> Size 
 inline fn Decoder.store_by_steps(edit self, fragment: [u8], from: Size, step: Size) -> Size {
   require from <= fragment.size, step == window or step == word_size, step <= fragment.size
   claim from <= result <= fragment.size
+  claim @has_stored(old self, fragment, from, result)
 
   var at = from, filled = @filled
   loop {
+    invariant from <= at <= fragment.size and every i in from..at { fragment[i] != delimiter }
+    invariant filled == min(@filled + at - from, @too_long_size())
+    decreases fragment.size - at
+
     // The fragment's last step may begin before `at`. Those bytes have been stored already, or they
     // come before the frame and land in the spare window.
     first = min(at, fragment.size - step)
     to = window + filled - (at - first)
     @buffer[to..to + step].copy_from(fragment[first..first + step])
-    delimiters = if step == window {
-      delimiters_in_window(fragment, first)
-    } else {
-      u64(rows.zeros(rows.of_words(fragment.load_le64(first), 0)))
-    }
-
-    run = ((delimiters | (1 << step)) >> (at - first)).trailing_zeros()
+    run = run_in_step(fragment, first, step, at - first)
     if run < step {
       @filled = min(filled + run, @too_long_size())
       return at + run
@@ -199,9 +208,37 @@ inline fn Decoder.store_by_steps(edit self, fragment: [u8], from: Size, step: Si
   if at == fragment.size { at } else { @store_by_search(fragment, at) }
 }
 
+// Counts the bytes from `first + skipped` to the next delimiter, or to the end of the step.
+inline fn run_in_step(fragment: [u8], first: Size, step: Size, skipped: Size) -> Size {
+  require step == window or step == word_size, first + step <= fragment.size, skipped <= step
+  claim result <= step - skipped
+  claim every k in skipped..skipped + result { fragment[first + k] != delimiter }
+
+  delimiters = if step == window {
+    delimiters_in_window(fragment, first)
+  } else {
+    u64(masks.bitmask_x16(k => fragment[first + k % word_size] == delimiter))
+  }
+
+  prove every k in 0..step { has_bit(delimiters, k) == (fragment[first + k] == delimiter) }
+  clear_bits_between(delimiters, skipped, step)
+}
+
+// Counts the bits that are clear from `start` on, and stops at `end`.
+inline fn clear_bits_between(mask: u64, start: Size, end: Size) -> Size {
+  require start <= end <= window
+  claim result <= end - start
+  claim every k in 0..64 {
+    if start <= k < start + result { not has_bit(mask, k) }
+  } by bits
+
+  ((mask | (1 << end)) >> start).trailing_zeros()
+}
+
 fn Decoder.store_by_search(edit self, fragment: [u8], from: Size) -> Size {
   require from <= fragment.size
   claim from <= result <= fragment.size
+  claim @has_stored(old self, fragment, from, result)
 
   hint.no_inline()
   run = fragment[from..].find_or_end(delimiter)
@@ -209,6 +246,13 @@ fn Decoder.store_by_search(edit self, fragment: [u8], from: Size) -> Size {
   @buffer[window + @filled..window + @filled + count].copy_from(fragment[from..from + count])
   @filled += count
   from + run
+}
+
+// The frame has grown by fragment[from..end], which has no delimiter.
+spec fn Decoder.has_stored(self, before: Decoder, fragment: [u8], from: Int, end: Int) -> Bool {
+  0 <= from <= end <= fragment.size
+    and every i in from..end { fragment[i] != delimiter }
+    and @filled == min(before.filled + end - from, @too_long_size())
 }
 
 // Opens short frames straight from the fragment, and returns the start of the first that's of
@@ -228,8 +272,12 @@ inline fn Decoder.pass_short_frames(
   // frame's end doesn't wait for a load whose address depends on the one before.
   var at = from, delimiters = delimiters_from(fragment, at)
   loop {
-    size = delimiters.trailing_zeros()
-    if not @is_short(size) { return at }
+    invariant from <= at <= fragment.size
+    decreases fragment.size - at
+
+    // No bit is set beyond the fragment. Testing that here is cheaper than guarding each use below.
+    size = masks.first_set_bit(delimiters)
+    if not @is_short(size) or at + size >= fragment.size { return at }
     delimiters = (delimiters | (delimiters_from(fragment, at + window) << window)) >> (size + 1)
     @end_short_frame(short.open(fragment[at..at + size]), size, deliver)
     at += size + 1
@@ -239,6 +287,7 @@ inline fn Decoder.pass_short_frames(
 // Returns a bit for each delimiter in the window from `at`, or in as much of it as there is.
 inline fn delimiters_from(fragment: [u8], at: Size) -> u64 {
   require window <= fragment.size, at < fragment.size + window
+  claim result < 1 << window
 
   first = min(at, fragment.size - window)
   delimiters_in_window(fragment, first) >> (at - first)
