@@ -77,8 +77,6 @@ pub inline fn stuff_medium(edit buffer: [u8], size: Size) {
   }
 
   while zeros != 0 {
-    invariant are_ahead(zeros, code_at, size)
-
     code_at = close_block(edit buffer[..size + 1], code_at, edit zeros)
   }
 

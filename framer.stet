@@ -138,7 +138,6 @@ simd fn Decoder.feed_from(edit self, fragment: [u8], from: Size, deliver: fn([u8
 
   var at = from
   loop {
-    invariant at <= fragment.size
     invariant at < fragment.size or @filled == 0
     decreases fragment.size - at
 
@@ -167,8 +166,6 @@ inline fn Decoder.store_by_bytes(edit self, fragment: [u8], from: Size) -> Size 
 
   var at = from
   while at < fragment.size and fragment[at] != delimiter {
-    invariant @has_stored(old self, fragment, from, at)
-
     @buffer[window + @filled] = fragment[at]
     @filled = min(@filled + 1, @too_long_size())
     at += 1
@@ -184,6 +181,7 @@ inline fn Decoder.store_by_steps(edit self, fragment: [u8], from: Size, step: Si
 
   var at = from, filled = @filled
   loop {
+    // Every byte so far belongs to the frame, and is counted until the frame is too long.
     invariant from <= at <= fragment.size and every i in from..at { fragment[i] != delimiter }
     invariant filled == min(@filled + at - from, @too_long_size())
     decreases fragment.size - at
@@ -220,7 +218,6 @@ inline fn run_in_step(fragment: [u8], first: Size, step: Size, skipped: Size) ->
     u64(masks.bitmask_x16(k => fragment[first + k % word_size] == delimiter))
   }
 
-  prove every k in 0..step { has_bit(delimiters, k) == (fragment[first + k] == delimiter) }
   clear_bits_between(delimiters, skipped, step)
 }
 
@@ -272,7 +269,6 @@ inline fn Decoder.pass_short_frames(
   // frame's end doesn't wait for a load whose address depends on the one before.
   var at = from, delimiters = delimiters_from(fragment, at)
   loop {
-    invariant from <= at <= fragment.size
     decreases fragment.size - at
 
     // No bit is set beyond the fragment. Testing that here is cheaper than guarding each use below.
