@@ -30,6 +30,7 @@ pub inline fn of(message: [u8]) -> u32 {
   finish(register)
 }
 
+// Inlined, the library's code would be repeated in each caller, with a version for AVX-512.
 fn of_long(message: [u8]) -> u32 {
   hint.no_inline()
   crc.crc32c(seed, message)

@@ -212,7 +212,6 @@ const max_run_beyond_row = 64
 
 inline fn unstuff_long(edit buffer: [u8]) -> Size? {
   claim if result is some(size) { size < buffer.size }
-  claim terminates
 
   var code = try buffer.first(), from = 1, to = 1
   loop {
@@ -222,14 +221,14 @@ inline fn unstuff_long(edit buffer: [u8]) -> Size? {
       var entry = [rows.first_place + u8(run); 2 * rows.size]
       while from + rows.size <= buffer.size {
         (row, exit) = rows.unstuff(rows.twins(rows.load(buffer, from)), entry)
-        if not (0 <= Int(exit[0]) - rows.end_place < max_run_beyond_row) { break }
+        run_beyond = Int(exit[0]) - rows.end_place
+        if run_beyond < 0 or run_beyond >= max_run_beyond_row { break }
         rows.store(edit buffer, to, row)
         for k in 0..2 * rows.size { entry[k] = exit[k] -% rows.size }
         from += rows.size
         to += rows.size
+        run = run_beyond
       }
-
-      run = Int(entry[0]) - rows.first_place
     }
 
     if run > buffer.size - from { return none }

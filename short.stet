@@ -36,8 +36,7 @@ pub inline fn encode(edit frame: [u8]) -> Bool {
 
 // The caller has usually just written the message, and a copy writes its last word over part of its
 // first. A load that spans two such stores waits for all earlier work to finish, but a byte never
-// spans them. The operators are mixed because the compiler would otherwise make this one load
-// again.
+// spans them. The operators are mixed so that the compiler doesn't merge the loads.
 inline fn load_word_by_bytes(bytes: [u8]) -> u64 {
   require bytes.size >= 8
 
