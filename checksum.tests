@@ -1,9 +1,18 @@
 import ./plain
+import ./rows
 
-test "the checksum matches the plain version, at every padding and on both sides of folding" {
-  for message_size in 0..min_folded_size + 20 {
+test "the checksum matches the plain version, at each size" {
+  for message_size in 0..276 {
     message = plain.run_of(message_size)
     expect of(message) == plain.crc32c(concat(["kiln", message]))
+  }
+}
+
+test "padding a message to a row doesn't change its checksum" (seed_of_bytes: Int) {
+  for padding in 0..=8 {
+    message = plain.with_zeros(16 - padding, 0x24, seed_of_bytes)
+    row = rows.of_words(padded(message.load_le64(0), padding), message.load_le64(8 - padding))
+    expect of_row(padding, row) == plain.crc32c(concat(["kiln", message]))
   }
 }
 

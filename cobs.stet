@@ -3,7 +3,6 @@
 // Stuffed bytes are a series of blocks. Each is a code from 1 to 255, and then code - 1 bytes that
 // aren't zero. A zero belongs after every block but the last, unless its code is 255.
 
-import arrays
 import masks
 import ./rows { Row }
 
@@ -60,7 +59,8 @@ pub inline fn stuff_medium(edit buffer: [u8], size: Size) {
     min(2 * rows.size, size - rows.size),
     size - rows.size,
   ]
-  loaded: [Row; 4] = arrays.filled_by(i => rows.load(buffer, starts[i]))
+  var loaded = [[u8(0); rows.size]; 4]
+  for i in 0..4 { loaded[i] = rows.load(buffer, starts[i]) }
   var zeros: u64 = 0
   for i in 0..4 {
     rows.store(edit buffer, 1 + starts[i], loaded[i])

@@ -11,7 +11,6 @@ pub module
 // Every index and sum has to be proved safe, so that no bytes from the line can cause a crash.
 must only panic explicitly
 
-import hint
 import masks
 import ./checksum
 import ./cobs
@@ -237,7 +236,6 @@ fn Decoder.store_by_search(edit self, fragment: [u8], from: Size) -> Size {
   claim from <= result <= fragment.size
   claim @has_stored(old self, fragment, from, result)
 
-  hint.no_inline()
   run = fragment[from..].find_or_end(delimiter)
   count = min(run, @too_long_size() - @filled)
   @buffer[window + @filled..window + @filled + count].copy_from(fragment[from..from + count])
@@ -329,11 +327,10 @@ inline fn Decoder.end_short_frame(
 }
 
 // Counts a stored frame. If it's good, this returns the size of its message, which starts one byte
-// after the frame did. It's kept out of `feed`, which is built again for each caller's `deliver`.
+// after the frame did.
 simd fn Decoder.end_other_frame(edit self, frame_size: Size) -> Size? {
   claim if result is some(size) { size < frame_size < @too_long_size() }
 
-  hint.no_inline()
   if frame_size == 0 { return none }  // Zeros in a row are an idle line.
   if frame_size >= @too_long_size() {
     @counts.too_long += 1

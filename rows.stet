@@ -1,12 +1,16 @@
 // Stuffing and unstuffing within one vector, with no branch on the bytes.
 
-import arrays
 import masks
-import cpu/simd
 
 pub const size = 16
 
 pub type Row = [u8; size]
+
+pub inline fn row_of(lane: fn(masks.Lane16) -> u8) -> Row {
+  var row = [u8(0); size]
+  for k in 0..size { row[k] = lane(k) }
+  row
+}
 
 pub inline fn of_words(first: u64, second: u64) -> Row {
   var row = [u8(0); size]
@@ -33,7 +37,7 @@ pub inline fn store(edit bytes: [u8], at: Size, row: Row) {
 pub inline fn zeros(row: Row) -> u16 { masks.bitmask_x16(k => row[k] == 0) }
 
 // How far each lane is from the end of its row.
-pub const countdown: Row = arrays.filled_by(k => u8(size - k))
+pub const countdown: Row = row_of(k => u8(size - k))
 
 // Replaces each zero by the distance to the next, or to some end beyond the row, given each lane's
 // distance to that end. Also returns the first zero's distance to the end, or 0 if there's none.
@@ -66,9 +70,11 @@ inline fn max_with_later(row: Row, step: Size) -> Row {
 // A shuffle treats each half as a row of its own.
 pub type Twins = [u8; 2 * size]
 
-pub inline fn twins(row: Row) -> Twins {
+pub inline fn twins(row: Row) -> Twins { twins_of(k => row[k % size]) }
+
+inline fn twins_of(lane: fn(masks.Lane32) -> u8) -> Twins {
   var both = [u8(0); 2 * size]
-  for k in 0..2 * size { both[k] = row[k % size] }
+  for k in 0..2 * size { both[k] = lane(k) }
   both
 }
 
@@ -78,7 +84,17 @@ pub inline fn twins(row: Row) -> Twins {
 pub const first_place: u8 = 0x70
 pub const end_place: u8 = first_place + size
 
-const places: Twins = arrays.filled_by(k => first_place + u8(k % size))
+const places: Twins = twins(row_of(k => first_place + u8(k)))
+
+// Reads the table at each place. This is written so that it compiles to one shuffle.
+pub inline fn shuffled(table: Twins, at: Twins) -> Twins {
+  var found = [u8(0); 2 * size]
+  for k in 0..2 * size {
+    found[k] = if at[k] >= end_place { 0 } else { table[(k & size) + Int(at[k] & 15)] }
+  }
+
+  found
+}
 
 // Moves each place on by its distance.
 pub inline fn advanced(from: Twins, distances: Twins) -> Twins {
@@ -88,7 +104,7 @@ pub inline fn advanced(from: Twins, distances: Twins) -> Twins {
 }
 
 // The first twin has a bit for each of the first 8 lanes, and the second for each of the others.
-const own_bits: Twins = arrays.filled_by(k => if k < 8 or k >= 24 { u8(1) << (k % 8) } else { 0 })
+const own_bits: Twins = twins_of(k => if k < 8 or k >= 24 { u8(1) << (k % 8) } else { 0 })
 
 // Follows the codes from the one whose place is in every lane of `entry`, and turns each into a
 // zero. Returns the row, and in every lane the first place beyond it that the codes lead to. If a
@@ -98,12 +114,12 @@ pub inline fn unstuff(row: Twins, entry: Twins) -> (Row, Twins) {
   // lanes they leave from. Each pass doubles that number, from 1 to 16.
   var targets = advanced(places, row), visited = own_bits
   for _ in 0..4 {
-    more = simd.shuffle_u8x32(visited, targets)
+    more = shuffled(visited, targets)
     for k in 0..2 * size { visited[k] |= more[k] }
     targets = followed(targets, targets)
   }
 
-  var codes = simd.shuffle_u8x32(visited, entry), unstuffed = [u8(0); size]
+  var codes = shuffled(visited, entry), unstuffed = [u8(0); size]
   for k in 0..2 * size { codes[k] &= own_bits[k] }
   for k in 0..size {
     unstuffed[k] = if codes[k] | codes[k + size] == 0 { row[k] } else { 0 }
@@ -114,7 +130,7 @@ pub inline fn unstuff(row: Twins, entry: Twins) -> (Row, Twins) {
 
 // Replaces each place in the row by its target, which is never before it.
 inline fn followed(from: Twins, targets: Twins) -> Twins {
-  var to = simd.shuffle_u8x32(targets, from)
+  var to = shuffled(targets, from)
   for k in 0..2 * size { to[k] = max(to[k], from[k]) }
   to
 }

@@ -1,14 +1,12 @@
 // Frames for messages of 8 to 16 bytes. Such a message is its first word and its last, which may
 // overlap. They fit in one vector, so nothing here branches on its size or on where its zeros are.
 
-import arrays
-import hint
-import cpu/simd
 import ./checksum
 import ./rows { Row, Twins }
 
 pub const min_size = 8
 pub const max_size = 16
+const size_count = max_size - min_size + 1
 
 // A frame is this much longer than its message: the first code, the checksum and the delimiter.
 pub const overhead = 6
@@ -21,7 +19,10 @@ pub inline fn encode(edit frame: [u8]) -> Bool {
   size = frame.size - overhead
   first = load_word_by_bytes(frame)
   last = frame.load_le64(size - 8)
-  sum = checksum.of_two_words(max_size - size, checksum.padded(first, max_size - size), last)
+  sum = checksum.of_row(
+    max_size - size,
+    rows.of_words(checksum.padded(first, max_size - size), last),
+  )
   if checksum.has_zero(sum) { return false }
 
   // The lanes of `first` that overlap `last` get wrong codes, so `last` has to be stored after it.
@@ -52,9 +53,17 @@ inline fn load_pair(bytes: [u8], at: Size) -> u64 {
 }
 
 // For each size, how far each byte of the two words is from the delimiter.
-const distances_to_end: [Row; max_size - min_size + 1] = arrays.filled_by(extra => {
-  arrays.filled_by(k => u8(checksum.size + if k < 8 { min_size + extra - k } else { 16 - k }))
-})
+const distances_to_end: [Row; size_count] = all_distances_to_end()
+
+fn all_distances_to_end() -> [Row; size_count] {
+  var all = [[u8(0); rows.size]; size_count]
+  for size in min_size..=max_size {
+    all[size - min_size] =
+      rows.row_of(k => u8(checksum.size + if k < 8 { size - k } else { 16 - k }))
+  }
+
+  all
+}
 
 // A message is in the last lanes of its row.
 pub type Opened = message(Row) | malformed | bad_checksum
@@ -67,17 +76,14 @@ pub inline fn open(frame: [u8]) -> Opened {
   layout = layouts[size - min_size]
   words = rows.twins(rows.of_words(frame.load_le64(1), frame.load_le64(1 + size - 8)))
   entry = rows.advanced(layout.first_code_place, [frame[0]; 2 * rows.size])
-  (message, exit) = rows.unstuff(simd.shuffle_u8x32(words, layout.sources), entry)
+  (message, exit) = rows.unstuff(rows.shuffled(words, layout.sources), entry)
 
   var sum = frame.load_le32(1 + size)
   if exit[0] != rows.end_place + checksum.size {
-    hint.cold_path()
     sum = unstuffed_checksum(sum, Int(exit[0]) - rows.end_place) else return :malformed
   }
 
-  if sum != checksum.of_two_words(max_size - size, message.load_le64(0), message.load_le64(8)) {
-    return :bad_checksum
-  }
+  if sum != checksum.of_row(max_size - size, message) { return :bad_checksum }
 
   :message(message)
 }
@@ -104,18 +110,22 @@ type Layout {
   first_code_place: Twins,  // This is just before the message, and may be before the row.
 }
 
-const layouts: [Layout; max_size - min_size + 1] = arrays.filled_by(extra => {
-  padding = max_size - min_size - extra
-  sources: Row = arrays.filled_by(k => {
-    if k < padding {
-      rows.end_place
-    } else {
-      u8(if k < 8 { k - padding } else { k })
-    }
+const layouts: [Layout; size_count] = all_layouts()
+
+fn all_layouts() -> [Layout; size_count] {
+  var all = [layout_of(0); size_count]
+  for size in min_size..=max_size { all[size - min_size] = layout_of(max_size - size) }
+  all
+}
+
+fn layout_of(padding: checksum.Padding) -> Layout {
+  sources = rows.row_of(k => {
+    if k < padding { return rows.end_place }
+    u8(if k < 8 { k - padding } else { k })
   })
 
   Layout {
     sources: rows.twins(sources),
     first_code_place: [u8(rows.first_place + padding - 1); 2 * rows.size],
   }
-})
+}
