@@ -17,7 +17,7 @@ pub inline fn encode(edit frame: [u8]) -> Bool {
   require min_size + overhead <= frame.size <= max_size + overhead
 
   size = frame.size - overhead
-  first = load_word_by_bytes(frame)
+  first = frame.load_le64(0)
   last = frame.load_le64(size - 8)
   sum = checksum.of_row(
     max_size - size,
@@ -33,23 +33,6 @@ pub inline fn encode(edit frame: [u8]) -> Bool {
   frame.store_le32(1 + size, sum)
   frame[frame.size - 1] = 0
   true
-}
-
-// The caller has usually just written the message, and a copy writes its last word over part of its
-// first. A load that spans two such stores waits for all earlier work to finish, but a byte never
-// spans them. The operators are mixed so that the compiler doesn't merge the loads.
-inline fn load_word_by_bytes(bytes: [u8]) -> u64 {
-  require bytes.size >= 8
-
-  low = load_pair(bytes, 0) + (load_pair(bytes, 2) << 16)
-  high = load_pair(bytes, 4) + (load_pair(bytes, 6) << 16)
-  low ^ (high << 32)
-}
-
-inline fn load_pair(bytes: [u8], at: Size) -> u64 {
-  require at + 2 <= bytes.size
-
-  u64(bytes[at]) ^ (u64(bytes[at + 1]) << 8)
 }
 
 // For each size, how far each byte of the two words is from the delimiter.
