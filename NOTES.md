@@ -14,8 +14,8 @@
 
 ## Other rules
 - A message may be empty.
-- A frame is counted when its delimiter arrives, even if it outgrew the buffer long before.
-- A frame with several faults is counted under the first that applies: too long for the buffer, malformed, a message over the limit (also `too_long`), a bad checksum.
+- A frame is counted when its delimiter arrives, even if it became too long well before.
+- A frame with several faults is counted under the first that applies: more bytes before its delimiter than `max_frame_size` of the limit (`too_long`), malformed, a message over the limit (also `too_long`), a bad checksum.
 - The counts are of what lies between delimiters. Noise that adds a zero to a frame can make two drops of it, and a lost delimiter makes one drop of two frames.
 - `encode` asks for all of `max_frame_size`, even if this message's frame would be smaller.
 - The encoder writes no empty block after a last full one, but the decoder accepts one.

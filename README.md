@@ -30,7 +30,7 @@ fn main() {
 |-|-|
 | `max_frame_size(message_size)` | The buffer size that `encode` needs: 6 bytes more than a message of up to 250, and 1 more for each further 254. |
 | `encode(edit buffer, message_size)` | Turns the message at the buffer's start into a frame, and returns its size. Fails with `NoRoom` if the buffer is too small. |
-| `Decoder.new(max_message_size)` | Allocates the decoder's one buffer. |
+| `Decoder.new(max_message_size)` | Allocates the decoder's one buffer, which is 65 bytes more than `max_frame_size`. |
 | `decoder.feed(fragment, deliver)` | Calls `deliver` with each message that the fragment completes. The message is only lent, and `deliver` has to catch its own failures. |
 | `decoder.counts` | How many frames were `delivered`, `malformed`, `too_long` or had a `bad_checksum`. `dropped()` adds up the last three. |
 
@@ -46,7 +46,12 @@ Random damage gets past the checksum about once in four billion times. It's no d
     tmp/demo
     tmp/demo --messages 1000000 --noise 50 --seed 7
 
-A simulated kiln runs a glaze firing, over a lead that flips bits, loses bytes, shorts to zero and crackles. The demo charts the firing as it's heard, and then sends five million messages down a clean lead and a noisy one, checking each. On one core of a Xeon, each lead takes about 0.3 s, simulation included. bench/main.stet times the package alone: about 30 ns to encode a short message, and as long to decode it.
+A simulated kiln runs a glaze firing, over a lead that flips bits, loses bytes, shorts to zero and crackles. The demo charts the firing as it's heard, and then sends five million messages down a clean lead and a noisy one, checking each. Each lead takes about half a second, simulation included.
+
+## Speed
+bench/stream.stet sends 100 million kiln messages, nine in ten of them readings of 8 to 16 bytes, in fragments of 1 to 256 bytes. On one core of a busy 2 GHz Xeon, encoding takes 36 ns a message and decoding 49 ns, which includes the caller's writing and reading it. The whole program needs under 0.5 MB. bench/main.stet times other sizes.
+
+Messages of 8 to 16 bytes are the fastest, since each is stuffed or unstuffed in one vector, with no branch on its zeros. Time what `stet build` makes. A development build and JavaScript run vector code a lane at a time, and are many times slower.
 
 ## How sure it is
 **Proved**
@@ -54,7 +59,7 @@ A simulated kiln runs a glaze firing, over a lead that flips bits, loses bytes, 
 - `encode` fails exactly when the buffer is smaller than `max_frame_size`, and then changes nothing. Otherwise the frame fits in that size and ends with a zero, and the bytes beyond that size are untouched.
 - The decoder's buffer never changes size. After a fragment that ends with a delimiter, the decoder is at the start of a frame with all of its room, whatever came before.
 
-**Only tested,** mostly against the slow, plain versions in plain.tests
+**Only tested,** mostly against the slow, plain versions in plain.tests. test/stream.sh also checks the built vector code's answers on 100 million messages.
 - A frame has the format above, with no zero before its end.
 - On a clean line, every message comes out as it went in, however the stream is chopped up.
 - Bad frames are dropped, and each is counted once.
