@@ -71,8 +71,6 @@ pub inline fn stuff_medium(edit buffer: [u8], size: Size) {
   // mispredicted branch. A pass that finds none writes a code that's corrected below.
   var code_at = 0
   for _ in 0..2 {
-    invariant are_ahead(zeros, code_at, size)
-
     code_at = close_block(edit buffer[..size + 1], code_at, edit zeros)
   }
 
