@@ -263,3 +263,30 @@ test "one byte, repeated, never passes as a message and its checksum" {
     }
   }
 }
+
+// The sizes are far beyond where any path begins, and the faults are at both ends and in between.
+test "a large frame that's damaged is dropped once, and the next gets through" {
+  message = plain.with_zeros(each(300, 2001, 5000, 70_000), each(0, 0x8001, ~u64(0)), 1)
+  frame = frame_of(message)
+  size = frame.size - 1
+  for at in [0, 1, size / 2, size - 5, size - 4, size - 1] {
+    flipped = concat([frame[..at], [frame[at] % 255 + 1], frame[at + 1..]])
+    shortened = concat([frame[..at], frame[at + 1..]])
+    lengthened = concat([frame[..at], [0x41], frame[at..]])
+    for bad in [flipped, shortened, lengthened] {
+      received = receive(bad + frame, message.size, [200, 3, 31])
+      expect received.messages == [message]
+      expect received.counts.dropped() == 1
+    }
+  }
+}
+
+test "a large frame whose only fault is its checksum is counted as that" {
+  message = plain.with_zeros(each(2001, 70_000), each(0, 0x8001), 1)
+  sum = plain.crc32c(concat(["kiln", message]))
+  for place in 0..4 {
+    wrong_sum = sum ^ (u32(1) << (8 * place))
+    stream = concat([plain.stuff(concat([message, wrong_sum.le_bytes()])), [delimiter]])
+    expect receive(stream, message.size) == dropped(Counts { bad_checksum: 1 })
+  }
+}
