@@ -290,3 +290,69 @@ test "a large frame whose only fault is its checksum is counted as that" {
     expect receive(stream, message.size) == dropped(Counts { bad_checksum: 1 })
   }
 }
+
+// The rest try every size across the limits where the code changes paths. test/optimized.sh runs
+// them on the real vector instructions too.
+
+// No zeros, nothing else, and zeros that are frequent, clustered or rare.
+const zero_patterns: [u64] = [0, ~u64(0), 0x5a5a_9631_0c48_a5c3, 0xff, 1 << 63]
+
+// A fragment goes by bytes below 8, by words below 32, and by a search after 288.
+const edge_fragment_sizes: [Size] = [1, 7, 8, 9, 31, 32, 33, 288, 289, 4000]
+
+fn receive_evenly(stream: [u8], limit: Size, fragment_size: Size) -> Received {
+  var decoder = Decoder.new(limit), messages = List<List<u8>>()
+  for fragment in stream.chunks(fragment_size) {
+    decoder.feed(fragment, message => messages.push(copy message))
+  }
+
+  Received { messages, counts: decoder.counts }
+}
+
+fn is_received_plainly(stream: [u8], limit: Size) -> Bool {
+  expected = plainly_received(stream, limit)
+  edge_fragment_sizes.all(size => receive_evenly(stream, limit, size) == expected)
+}
+
+test "each size matches the plain version, under the limit, at it and over it" {
+  zeros = each(zero_patterns)
+  for size in 0..=530 {
+    message = plain.with_zeros(size, zeros, size)
+    frame = plain.frame(message)
+    expect frame_of(message) == frame
+
+    // The second frame starts in the middle of a fragment, where a short one is opened in place.
+    for limit in max(size - 1, 0)..=size + 1 { expect is_received_plainly(frame + frame, limit) }
+  }
+}
+
+test "each size matches the plain version, with a zero in its checksum" {
+  for size in 2..=80 {
+    for message in messages_with_zeros_in_checksums(size) {
+      expect frame_of(message) == plain.frame(message)
+      expect is_received_plainly(plain.frame(message).repeat(3), size)
+    }
+  }
+}
+
+test "each length of run among frequent zeros matches the plain version" {
+  before = each(0, 1, 15, 16, 17, 90)
+  for run in 0..=290 {
+    message = concat([plain.with_zeros(before, 0x9249, 1), run_of(run), List.filled(run % 40, 0)])
+    expect frame_of(message) == plain.frame(message)
+    expect receive(plain.frame(message), message.size).messages == [message]
+  }
+}
+
+test "a changed byte in each place matches the plain version, on both sides of each limit" {
+  size = each(7, 8, 9, 15, 16, 17, 75, 76, 250, 251)
+  frame = plain.frame(plain.with_zeros(size, each(zero_patterns), 1))
+  for at in 0..frame.size {
+    var stream = List<u8>()
+    for byte in [0, 1, frame[at] -% 1, frame[at] +% 1, 0x90, 0xff] {
+      stream.extend(concat([frame[..at], [byte], frame[at + 1..]]))
+    }
+
+    expect is_received_plainly(stream + frame, size)
+  }
+}
