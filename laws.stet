@@ -1,0 +1,132 @@
+// What follows from the format in wire.stet, for messages and streams of any size.
+import ./wire { frame, stuffed, unfinished, unstuffed, verdict, verdicts }
+
+// A frame has no zero but its last byte, and fits in the room that's calculated for it.
+pub proof fn frame_has_one_zero(message: [u8]) {
+  claim frame(message).find_or_end(0) == frame(message).size - 1
+  claim message.size < frame(message).size <= wire.max_frame_size(message.size)
+
+  stuffing_removes_zeros(message + wire.checksum_bytes(message))
+}
+
+pub proof fn stuffing_removes_zeros(bytes: [u8]) {
+  decreases bytes.size
+  claim every byte in stuffed(bytes) { byte != 0 }
+  claim bytes.size < stuffed(bytes).size <= bytes.size + max(1, (bytes.size + 253) / 254)
+
+  size = wire.run(bytes)
+  if size < bytes.size {
+    stuffing_removes_zeros(bytes[if size == 254 { size } else { size + 1 }..])
+  }
+}
+
+pub proof fn unstuffing_undoes_stuffing(bytes: [u8]) {
+  decreases bytes.size
+  claim unstuffed(stuffed(bytes)) == some(bytes)
+
+  size = wire.run(bytes)
+  if size < bytes.size {
+    rest = bytes[if size == 254 { size } else { size + 1 }..]
+    unstuffing_undoes_stuffing(rest)
+    prove stuffed(bytes)[size + 1..] == stuffed(rest)
+    prove stuffed(bytes)[1..size + 1] == bytes[..size]
+  }
+}
+
+// A frame is accepted, and gives back its message.
+pub proof fn frame_is_accepted(message: [u8], limit: Int) {
+  require message.size <= limit
+  claim verdicts(frame(message), limit) == [:message(message)]
+  claim unfinished(frame(message)) == []
+
+  bytes = message + wire.checksum_bytes(message)
+  frame_has_one_zero(message)
+  unstuffing_undoes_stuffing(bytes)
+  prove frame(message)[..frame(message).size - 1] == stuffed(bytes)
+  prove bytes[..bytes.size - 4] == message
+  prove verdict(stuffed(bytes), limit) == :message(message)
+}
+
+// All that the earlier part of a stream passes on to the later is its unfinished frame.
+pub proof fn stream_splits(earlier: [u8], later: [u8], limit: Int) {
+  decreases earlier.size
+  claim verdicts(earlier + later, limit)
+    == verdicts(earlier, limit) + verdicts(unfinished(earlier) + later, limit)
+  claim unfinished(earlier + later) == unfinished(unfinished(earlier) + later)
+
+  end = earlier.find_or_end(0)
+  if end < earlier.size {
+    stream_splits(earlier[end + 1..], later, limit)
+    prove (earlier + later).find_or_end(0) == end
+    prove (earlier + later)[end + 1..] == earlier[end + 1..] + later
+    prove (earlier + later)[..end] == earlier[..end]
+  }
+}
+
+pub proof fn unfinished_has_no_zero(stream: [u8]) {
+  claim every byte in unfinished(stream) { byte != 0 }
+}
+
+// A byte that isn't a delimiter only lengthens the unfinished frame.
+pub proof fn run_is_kept(stream: [u8], run: [u8], limit: Int) {
+  require every byte in run { byte != 0 }
+  claim verdicts(stream + run, limit) == verdicts(stream, limit)
+  claim unfinished(stream + run) == unfinished(stream) + run
+
+  stream_splits(stream, run, limit)
+  unfinished_has_no_zero(stream)
+  prove (unfinished(stream) + run).find_or_end(0) == unfinished(stream).size + run.size
+}
+
+// A delimiter gives the unfinished frame one verdict, and leaves nothing of it.
+pub proof fn delimiter_ends_frame(stream: [u8], limit: Int) {
+  spec last = unfinished(stream)
+  claim verdicts(stream + [0], limit)
+    == verdicts(stream, limit) + if last.size == 0 { [] } else { [verdict(last, limit)] }
+  claim unfinished(stream + [0]) == []
+
+  stream_splits(stream, [0], limit)
+  unfinished_has_no_zero(stream)
+  prove (last + [0]).find_or_end(0) == last.size
+  prove (last + [0])[..last.size] == last
+}
+
+// Whatever came before a delimiter has no effect on what comes after it.
+pub proof fn delimiter_resets(before: [u8], after: [u8], limit: Int) {
+  claim verdicts(before + [0] + after, limit)
+    == verdicts(before + [0], limit) + verdicts(after, limit)
+
+  delimiter_ends_frame(before, limit)
+  stream_splits(before + [0], after, limit)
+}
+
+// The first intact frame after a delimiter gets through, whatever comes before it and after it.
+pub proof fn intact_frame_gets_through(noise: [u8], message: [u8], later: [u8], limit: Int) {
+  require message.size <= limit
+  claim verdicts(noise + [0] + (frame(message) + later), limit)
+    == verdicts(noise + [0], limit) + [:message(message)] + verdicts(later, limit)
+
+  delimiter_resets(noise, frame(message) + later, limit)
+  frame_is_accepted(message, limit)
+  stream_splits(frame(message), later, limit)
+}
+
+// On a clean line, every message comes out as it went in, once and in order, and nothing is
+// dropped.
+pub proof fn clean_line_loses_nothing(sent: [List<u8>], limit: Int) {
+  decreases sent.size
+  require every message in sent { message.size <= limit }
+
+  spec stream = sent.flat_map(message => frame(message))
+  claim wire.messages(verdicts(stream, limit)) == sent
+  claim every each in verdicts(stream, limit) { each is :message(_) }
+
+  if sent.size > 0 {
+    rest = sent[1..].flat_map(message => frame(message))
+    clean_line_loses_nothing(sent[1..], limit)
+    frame_is_accepted(sent[0], limit)
+    stream_splits(frame(sent[0]), rest, limit)
+    prove stream == frame(sent[0]) + rest
+    prove verdicts(stream, limit) == [:message(sent[0])] + verdicts(rest, limit)
+  }
+}
