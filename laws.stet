@@ -1,4 +1,5 @@
 // What follows from the format in wire.stet, for messages and streams of any size.
+import crc
 import ./wire { frame, stuffed, unfinished, unstuffed, verdict, verdicts }
 
 // A frame has no zero but its last byte, and fits in the room that's calculated for it.
@@ -129,4 +130,92 @@ pub proof fn clean_line_loses_nothing(sent: [List<u8>], limit: Int) {
     prove stream == frame(sent[0]) + rest
     prove verdicts(stream, limit) == [:message(sent[0])] + verdicts(rest, limit)
   }
+}
+
+// Nothing is delivered unless its whole frame arrived, byte for byte. The only other spelling has
+// an empty block at the end.
+pub proof fn only_whole_frames_pass(blocks: [u8], limit: Int) {
+  require every byte in blocks { byte != 0 }
+  claim if verdict(blocks, limit) is :message(message) {
+    message.size <= limit
+      and (blocks + [0] == frame(message)
+        or blocks == frame(message)[..frame(message).size - 1] + [1])
+  }
+
+  stuffing_undoes_unstuffing(blocks)
+  if unstuffed(blocks) is some(bytes) and verdict(blocks, limit) is :message(message) {
+    prove bytes == message + wire.checksum_bytes(message)
+    prove frame(message)[..frame(message).size - 1] == stuffed(bytes)
+  }
+}
+
+proof fn stuffing_undoes_unstuffing(blocks: [u8]) {
+  decreases blocks.size
+  require every byte in blocks { byte != 0 }
+  claim if unstuffed(blocks) is some(bytes) {
+    blocks == stuffed(bytes) or (bytes.size > 0 and blocks == stuffed(bytes) + [1])
+  }
+
+  if unstuffed(blocks) is some(bytes) {
+    code = Int(blocks[0])
+    prove bytes[..code - 1] == blocks[1..code]
+    prove wire.run(bytes) == code - 1
+    prove blocks[..code] == [u8(code)] + bytes[..code - 1]
+    if code < blocks.size {
+      stuffing_undoes_unstuffing(blocks[code..])
+      prove unstuffed(blocks[code..]) == some(bytes[if code == 255 { 254 } else { code }..])
+      prove blocks == blocks[..code] + blocks[code..]
+    }
+  }
+}
+
+// One wrong byte in a message or in its checksum is always caught, however long the message is.
+pub proof fn wrong_byte_is_caught(message: [u8], at: Int, byte: u8, blocks: [u8], limit: Int) {
+  spec sent = message + wire.checksum_bytes(message)
+
+  require 0 <= at < sent.size, byte != sent[at]
+  require unstuffed(blocks) == some(sent.with_item_at(at, byte))
+
+  claim verdict(blocks, limit) is :bad_checksum | :too_long
+
+  arrived = sent.with_item_at(at, byte)
+  if at < message.size {
+    changed = message.with_item_at(at, byte)
+    crc.crc32c_shows_change(0, "kiln".bytes + message, 4 + at, byte)
+    prove "kiln".bytes + changed == ("kiln".bytes + message).with_item_at(4 + at, byte)
+    prove wire.checksum(changed) != wire.checksum(message)
+    prove wire.checksum_bytes(changed) != wire.checksum_bytes(message)
+    prove arrived[..message.size] == changed
+    prove arrived[message.size..] == wire.checksum_bytes(message)
+  } else {
+    prove arrived[..message.size] == message
+    prove arrived[message.size..][at - message.size] == byte
+  }
+}
+
+// There's just one verdict for each delimiter that follows some other byte.
+pub proof fn each_frame_counts_once(stream: [u8], limit: Int) {
+  decreases stream.size
+  claim verdicts(stream, limit).size == frame_count(stream)
+
+  if stream.size > 0 {
+    before = stream[..stream.size - 1]
+    last = stream[stream.size - 1]
+    prove stream == before + [last]
+    each_frame_counts_once(before, limit)
+    if last == 0 { delimiter_ends_frame(before, limit) } else { run_is_kept(before, [last], limit) }
+    unfinished_is_last_run(before)
+  }
+}
+
+spec fn frame_count(stream: [u8]) -> Int {
+  decreases stream.size
+
+  if stream.size < 2 { return 0 }
+  ends_frame = stream[stream.size - 1] == 0 and stream[stream.size - 2] != 0
+  frame_count(stream[..stream.size - 1]) + if ends_frame { 1 } else { 0 }
+}
+
+proof fn unfinished_is_last_run(stream: [u8]) {
+  claim (unfinished(stream).size > 0) == (stream.size > 0 and stream[stream.size - 1] != 0)
 }
