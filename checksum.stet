@@ -1,6 +1,9 @@
 // A frame's checksum: the CRC-32C of "kiln" followed by the message.
 
 import crc
+import ./wire
+
+part proofs/checksum
 
 pub const size = 4
 
@@ -9,7 +12,11 @@ pub const size = 4
 // delivered.
 const seed = crc.crc32c(0, "kiln")
 
-pub fn of(message: [u8]) -> u32 { crc.crc32c(seed, message) }
+pub fn of(message: [u8]) -> u32 {
+  claim result == wire.checksum(message) by { seed_stands_for_prefix(message) }
+
+  crc.crc32c(seed, message)
+}
 
 // How many zeros have been put in front of a message, to fill a row.
 pub type Padding = Int where 0 <= it <= 8
@@ -21,10 +28,19 @@ pub inline fn padded(word: u64, padding: Padding) -> u64 {
 
 // Returns the checksum of a message that's been padded to 16 bytes. With one size for all such
 // messages, the library's branches are always predicted.
-pub inline fn of_row(padding: Padding, row: [u8; 16]) -> u32 { crc.crc32c(seeds[padding], row) }
+pub inline fn of_row(padding: Padding, row: [u8; 16]) -> u32 {
+  proved require every k in 0..padding { row[k] == 0 }
+  claim result == wire.checksum(row[padding..]) by { padding_changes_nothing(padding, row) }
+
+  crc.crc32c(seeds[padding], row)
+}
 
 // About one checksum in 64 has a zero byte, which has to be stuffed like the message's.
-pub inline fn has_zero(sum: u32) -> Bool { (sum -% 0x0101_0101) & ~sum & 0x8080_8080 != 0 }
+pub inline fn has_zero(sum: u32) -> Bool {
+  claim result == any k in 0..4 { u8.wrap(sum >> (8 * k)) == 0 }
+
+  (sum -% 0x0101_0101) & ~sum & 0x8080_8080 != 0
+}
 
 // For each padding, the checksum that those zeros turn into the seed, so that they change nothing.
 const seeds: [u32; 9] = all_seeds()
