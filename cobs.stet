@@ -4,7 +4,9 @@
 // aren't zero. A zero belongs after every block but the last, unless its code is 255.
 
 import masks
+import ./proofs/blocks { code_for, next_zero, starts_stuffed, stuffed_byte }
 import ./rows { Row }
+import ./wire
 
 // The most bytes that a block holds after its code.
 const full_run = 254
@@ -31,9 +33,16 @@ const max_short_size = 20
 // With no full block, each byte moves up by one, and each zero becomes the distance to the next.
 inline fn stuff_short(edit buffer: [u8], size: Size) -> Size {
   require size <= max_short_size, size < buffer.size
+  claim result == size + 1 and buffer[..result] == wire.stuffed((old buffer)[..size])
 
+  spec bytes = buffer[..size]
   var code: u8 = 1
   for i in reverse 0..size {
+    invariant code == code_for(bytes, i, 0) and every k in 0..i { buffer[k] == bytes[k] }
+    invariant every k in i..size {
+      Int(buffer[k + 1]) == if bytes[k] == 0 { code_for(bytes, k + 1, 0) } else { bytes[k] }
+    }
+
     byte = buffer[i]
     zero_mask = u8(0) -% u8(byte == 0)
     buffer[i + 1] = byte | (code & zero_mask)
@@ -41,6 +50,7 @@ inline fn stuff_short(edit buffer: [u8], size: Size) -> Size {
   }
 
   buffer[0] = code
+  proof blocks.stuffed_with_tail(buffer, bytes, [])
   size + 1
 }
 
@@ -51,6 +61,9 @@ pub const max_medium_size = 64
 // the buffer. The caller writes those afterward, so that they don't have to be read back.
 pub inline fn stuff_medium(edit buffer: [u8], size: Size) {
   require rows.size <= size <= max_medium_size, size < buffer.size <= full_run
+  claim starts_stuffed(buffer, (old buffer)[..size], buffer.size - size - 1)
+
+  spec bytes = buffer[..size]
 
   // The rows overlap as much as they have to, so that nothing branches on the size.
   starts = [
@@ -62,7 +75,17 @@ pub inline fn stuff_medium(edit buffer: [u8], size: Size) {
   var loaded = [[u8(0); rows.size]; 4]
   for i in 0..4 { loaded[i] = rows.load(buffer, starts[i]) }
   var zeros: u64 = 0
+  prove every i in 0..4 {
+    0 <= starts[i] <= size - 16 and every k in 0..16 { loaded[i][k] == bytes[starts[i] + k] }
+  }
+
   for i in 0..4 {
+    invariant every k in 0..min(16 * i, size) { buffer[k + 1] == bytes[k] }
+    invariant every k in 0..64 {
+      has_bit(zeros, k) == (k < min(16 * i, size) and bytes[k] == 0)
+    }
+
+    proof bits_are_added(zeros, rows.zeros(loaded[i]), starts[i])
     rows.store(edit buffer, 1 + starts[i], loaded[i])
     zeros |= u64(rows.zeros(loaded[i])) << starts[i]
   }
@@ -71,13 +94,18 @@ pub inline fn stuff_medium(edit buffer: [u8], size: Size) {
   // mispredicted branch. A pass that finds none writes a code that's corrected below.
   var code_at = 0
   for _ in 0..2 {
+    invariant is_closed_up_to(buffer[..size + 1], bytes, code_at, zeros)
+
     code_at = close_block(edit buffer[..size + 1], code_at, edit zeros)
   }
 
   while zeros != 0 {
+    invariant is_closed_up_to(buffer[..size + 1], bytes, code_at, zeros)
+
     code_at = close_block(edit buffer[..size + 1], code_at, edit zeros)
   }
 
+  prove next_zero(bytes, code_at) == size
   buffer[code_at] = u8(buffer.size - code_at)
 }
 
@@ -86,6 +114,11 @@ inline fn close_block(edit buffer: [u8], code_at: Size, edit zeros: u64) -> Size
   proved require are_ahead(zeros, code_at, buffer.size - 1) and buffer.size <= max_medium_size + 1
   claim are_ahead(zeros, result, buffer.size - 1)
   claim old zeros == 0 or zeros < old zeros
+  claim every bytes: List<u8> {
+    if is_closed_up_to(old buffer, bytes, code_at, old zeros) {
+      is_closed_up_to(buffer, bytes, result, zeros)
+    }
+  }
 
   zero_at = 1 + masks.first_set_bit(zeros)
   buffer[code_at] = u8(zero_at - code_at)
@@ -99,6 +132,28 @@ spec fn are_ahead(zeros: u64, code_at: Int, size: Int) -> Bool {
   0 <= code_at <= size and every k in 0..64 {
     if has_bit(zeros, k) { code_at <= k < size }
   }
+}
+
+// The bytes have moved up by one, and the blocks before `code_at` have their codes. `zeros` has a
+// bit for each zero that's left.
+spec fn is_closed_up_to(buffer: [u8], bytes: [u8], code_at: Int, zeros: u64) -> Bool {
+  0 <= code_at <= bytes.size <= max_medium_size
+    and buffer.size == bytes.size + 1
+    and (code_at == 0 or bytes[code_at - 1] == 0)
+    and (every k in 0..64 {
+      has_bit(zeros, k) == (code_at <= k < bytes.size and bytes[k] == 0)
+    })
+    and (every k in 0..bytes.size { bytes[k] == 0 or buffer[k + 1] == bytes[k] })
+    and every at in 0..code_at {
+      if at == 0 or bytes[at - 1] == 0 { buffer[at] == next_zero(bytes, at) - at + 1 }
+    }
+}
+
+proof fn bits_are_added(mask: u64, bits: u16, at: Int) {
+  require 0 <= at <= 48
+  claim every k in 0..64 {
+    has_bit(mask | (u64(bits) << at), k) == (has_bit(mask, k) or has_bit(bits, k - at))
+  } by bits
 }
 
 simd fn stuff_long(edit buffer: [u8], size: Size) -> Size {

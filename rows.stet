@@ -21,6 +21,7 @@ pub inline fn of_words(first: u64, second: u64) -> Row {
 
 pub inline fn load(bytes: [u8], at: Size) -> Row {
   require at + size <= bytes.size
+  claim every k in 0..size { result[k] == bytes[at + k] }
 
   var row = [u8(0); size]
   for k in 0..size { row[k] = bytes[at + k] }
@@ -29,12 +30,19 @@ pub inline fn load(bytes: [u8], at: Size) -> Row {
 
 pub inline fn store(edit bytes: [u8], at: Size, row: Row) {
   require at + size <= bytes.size
+  claim every i in 0..bytes.size {
+    bytes[i] == if at <= i < at + size { row[i - at] } else { (old bytes)[i] }
+  }
 
   for k in 0..size { bytes[at + k] = row[k] }
 }
 
 // Returns a bit for each zero.
-pub inline fn zeros(row: Row) -> u16 { masks.bitmask_x16(k => row[k] == 0) }
+pub inline fn zeros(row: Row) -> u16 {
+  claim every k in 0..64 { has_bit(result, k) == (k < size and row[k] == 0) }
+
+  masks.bitmask_x16(k => row[k] == 0)
+}
 
 // How far each lane is from the end of its row.
 pub const countdown: Row = row_of(k => u8(size - k))
@@ -42,6 +50,16 @@ pub const countdown: Row = row_of(k => u8(size - k))
 // Replaces each zero by the distance to the next, or to some end beyond the row, given each lane's
 // distance to that end. Also returns the first zero's distance to the end, or 0 if there's none.
 pub inline fn stuff(row: Row, distances_to_end: Row) -> (Row, u8) {
+  claim result.1 == farthest_zero(row, distances_to_end, 0)
+  claim every k in 0..size {
+    Int(result.0[k])
+      == if row[k] != 0 {
+        row[k]
+      } else {
+        farthest_zero(row, distances_to_end, k) - farthest_zero(row, distances_to_end, k + 1)
+      }
+  }
+
   var own = [u8(0); size], stuffed = row
   for k in 0..size {
     own[k] = if row[k] == 0 { distances_to_end[k] } else { 0 }
@@ -50,6 +68,8 @@ pub inline fn stuff(row: Row, distances_to_end: Row) -> (Row, u8) {
   // Each lane gets the distance of the first zero from there on, so it steps down just at the
   // zeros.
   ahead = max_with_later(max_with_later(max_with_later(max_with_later(own, 1), 2), 4), 8)
+  prove every k in 0..size { is_max_from(own, k, 16, ahead[k]) }
+  prove every k in 0..size { ahead[k] == farthest_zero(row, distances_to_end, k) }
   for k in 0..size {
     stuffed[k] |= ahead[k] -% (if k + 1 < size { ahead[k + 1] } else { 0 })
   }
@@ -57,7 +77,32 @@ pub inline fn stuff(row: Row, distances_to_end: Row) -> (Row, u8) {
   (stuffed, ahead[0])
 }
 
+// The greatest distance that any zero has, from this lane on.
+pub spec fn farthest_zero(row: Row, distances: Row, from: Int) -> Int {
+  require 0 <= from <= size
+  decreases size - from
+  claim 0 <= result <= 255
+  claim every k in from..size { row[k] != 0 or distances[k] <= result }
+  claim result == 0 or any k in from..size { row[k] == 0 and distances[k] == result }
+
+  if from == size { return 0 }
+  max(
+    if row[from] == 0 { Int(distances[from]) } else { 0 },
+    farthest_zero(row, distances, from + 1),
+  )
+}
+
+spec fn is_max_from(row: Row, from: Int, count: Int, most: Int) -> Bool {
+  0 <= from
+    and (every k in from..min(from + count, size) { row[k] <= most })
+    and any k in from..min(from + count, size) { row[k] == most }
+}
+
 inline fn max_with_later(row: Row, step: Size) -> Row {
+  claim every k in 0..size {
+    result[k] == max(row[k], if k + step < size { row[k + step] } else { 0 })
+  }
+
   var larger = row
   for k in 0..size {
     larger[k] = max(row[k], if k + step < size { row[k + step] } else { 0 })
