@@ -4,9 +4,12 @@
 // aren't zero. A zero belongs after every block but the last, unless its code is 255.
 
 import masks
+import ./laws
 import ./proofs/blocks { code_for, next_zero, starts_stuffed, stuffed_byte }
 import ./rows { Row }
 import ./wire
+
+part proofs/stuffing
 
 // The most bytes that a block holds after its code.
 const full_run = 254
@@ -18,7 +21,7 @@ pub fn max_overhead(size: Int) -> Int { max(1, size.ceil_div(full_run)) }
 pub inline fn stuff(edit buffer: [u8], size: Size) -> Size {
   require size + max_overhead(size) <= buffer.size
   claim size < result <= size + max_overhead(size)
-  tested claim not buffer[..result].has(0)
+  claim buffer[..result] == wire.stuffed((old buffer)[..size])
 
   if size <= max_short_size {
     stuff_short(edit buffer, size)
@@ -134,31 +137,14 @@ spec fn are_ahead(zeros: u64, code_at: Int, size: Int) -> Bool {
   }
 }
 
-// The bytes have moved up by one, and the blocks before `code_at` have their codes. `zeros` has a
-// bit for each zero that's left.
-spec fn is_closed_up_to(buffer: [u8], bytes: [u8], code_at: Int, zeros: u64) -> Bool {
-  0 <= code_at <= bytes.size <= max_medium_size
-    and buffer.size == bytes.size + 1
-    and (code_at == 0 or bytes[code_at - 1] == 0)
-    and (every k in 0..64 {
-      has_bit(zeros, k) == (code_at <= k < bytes.size and bytes[k] == 0)
-    })
-    and (every k in 0..bytes.size { bytes[k] == 0 or buffer[k + 1] == bytes[k] })
-    and every at in 0..code_at {
-      if at == 0 or bytes[at - 1] == 0 { buffer[at] == next_zero(bytes, at) - at + 1 }
-    }
-}
-
-proof fn bits_are_added(mask: u64, bits: u16, at: Int) {
-  require 0 <= at <= 48
-  claim every k in 0..64 {
-    has_bit(mask | (u64(bits) << at), k) == (has_bit(mask, k) or has_bit(bits, k - at))
-  } by bits
-}
-
 simd fn stuff_long(edit buffer: [u8], size: Size) -> Size {
   require rows.size <= size, size + max_overhead(size) <= buffer.size
   claim size < result <= size + max_overhead(size)
+  claim buffer[..result] == wire.stuffed((old buffer)[..size])
+
+  spec bytes = buffer[..size]
+  spec shift = max_overhead(size)
+  proof laws.stuffing_removes_zeros(bytes)
 
   // Moving the input up by the whole overhead keeps the writes behind the reads.
   var from = max_overhead(size), to = 1, code_at = 0
@@ -171,15 +157,24 @@ simd fn stuff_long(edit buffer: [u8], size: Size) -> Size {
 
     // Only a full block narrows the gap, and it's wide enough for all of those that are left.
     invariant (to - code_at - 1) + (end - from) <= (from - to + 1) * full_run
+    invariant is_stuffed_up_to(buffer, bytes, from - shift, to, code_at)
+    invariant is_unread(buffer, bytes, from - shift, shift)
     decreases end - from
+
+    spec start = from - shift - (to - code_at - 1)
+    proof block_from(bytes, start, code_at)
 
     // Text may have no zeros at all, so a search comes first.
     room = code_at + 1 + full_run - to
     run = buffer[from..min(end, from + room)].find_or_end(0)
+    prove every i in from..end { buffer[i] == bytes[i - shift] }
+    prove from + run - shift == min(next_zero(bytes, start), start + full_run)
     if to < from { buffer.copy_items(from, to, run) }
     from += run
     to += run
     buffer[code_at] = u8(to - code_at)
+    prove every i in 0..to { buffer[i] == wire.stuffed(bytes)[i] }
+    prove is_unread(buffer, bytes, from - shift, shift)
     if from == end { return to }
 
     code_at = to
@@ -191,14 +186,35 @@ simd fn stuff_long(edit buffer: [u8], size: Size) -> Size {
     from += 1
     if end - from < rows.size { continue }
     while to + rows.size - code_at <= full_run {
+      invariant is_stuffed_up_to(buffer, bytes, from - shift, to, code_at)
+      invariant is_unread(buffer, bytes, from - shift, shift)
+      invariant follows_zero(bytes, from - shift, to, code_at)
+      invariant end - from >= rows.size or are_in_step(bytes, from - shift, to, rows.size)
+
+      spec before = buffer[..]
+      spec old_code_at = code_at
       left = end - from
       if left < rows.size {
         code_at = put_row(edit buffer, to + left - rows.size, last_row, rows.size - left, code_at)
+        proof row_is_stuffed(
+          buffer,
+          before,
+          bytes,
+          size - rows.size,
+          to + left - rows.size,
+          last_row,
+          rows.size - left,
+          old_code_at,
+          code_at,
+        )
+        proof block_from(bytes, size - (to + left - code_at - 1), code_at)
         buffer[code_at] = u8(to + left - code_at)
         return to + left
       }
 
-      code_at = put_row(edit buffer, to, rows.load(buffer, from), 0, code_at)
+      row = rows.load(buffer, from)
+      code_at = put_row(edit buffer, to, row, 0, code_at)
+      proof row_is_stuffed(buffer, before, bytes, from - shift, to, row, 0, old_code_at, code_at)
       from += rows.size
       to += rows.size
     }
@@ -211,8 +227,18 @@ simd fn stuff_long(edit buffer: [u8], size: Size) -> Size {
 inline fn put_row(edit buffer: [u8], to: Size, row: Row, overlap: Size, code_at: Size) -> Size {
   require to + rows.size <= buffer.size, overlap <= rows.size
   require code_at < to + overlap, to + rows.size - code_at <= full_run
+  claim has_put_row(buffer, old buffer, to, row, overlap, code_at, result)
 
   zeros = rows.zeros(row) & u16.wrap(0xffff << overlap)
+  proof ends_of_mask(rows.zeros(row), overlap, zeros)
+  prove every k in 0..rows.size { has_bit(zeros, k) == (k >= overlap and row[k] == 0) }
+  prove zeros.trailing_zeros() == next_zero(row, overlap)
+  prove every k in 0..rows.size + 1 {
+    rows.farthest_zero(row, rows.countdown, k) == rows.size - next_zero(row, k)
+  } by {
+    farthest_is_next(row, k)
+  }
+
   rows.store(edit buffer, to, rows.stuff(row, rows.countdown).0)
   buffer[code_at] = u8(to + zeros.trailing_zeros() - code_at)
   if zeros == 0 { code_at } else { to + rows.size - 1 - zeros.leading_zeros() }
