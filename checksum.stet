@@ -1,6 +1,7 @@
 // A frame's checksum: the CRC-32C of "kiln" followed by the message.
 
 import crc
+import ./rows
 import ./wire
 
 part proofs/checksum
@@ -23,6 +24,10 @@ pub type Padding = Int where 0 <= it <= 8
 
 // Puts zeros in front of a message's first word, which pushes as many of its bytes out.
 pub inline fn padded(word: u64, padding: Padding) -> u64 {
+  claim every k in 0..8 {
+    rows.byte_of(result, k) == if k < padding { 0 } else { rows.byte_of(word, k - padding) }
+  }
+
   (word <<% (4 * padding)) <<% (4 * padding)  // One shift can't move all 64 bits.
 }
 

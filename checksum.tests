@@ -1,5 +1,4 @@
 import ./plain
-import ./rows
 
 test "the checksum matches the plain version, at each size" {
   for message_size in 0..276 {

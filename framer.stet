@@ -14,8 +14,11 @@ must only panic explicitly
 import masks
 import ./checksum
 import ./cobs
+import ./laws
+import ./proofs/blocks
 import ./rows
 import ./short
+import ./wire
 
 pub const delimiter: u8 = 0
 
@@ -30,6 +33,8 @@ NoRoom is Shown {
 // Returns the size of the buffer that `encode` needs for a message of this size, or a shorter one.
 // That's six bytes more than a message of up to 250, and one more again for each further 254.
 pub fn max_frame_size(message_size: Size) -> Int {
+  claim result == wire.max_frame_size(message_size)
+
   checked_size = message_size + checksum.size
   checked_size + cobs.max_overhead(checked_size) + 1
 }
@@ -40,12 +45,13 @@ pub fn encode(edit buffer: [u8], message_size: Size) -> Size fails NoRoom {
   claim fails == (buffer.size < max_frame_size(message_size))
   claim if fails { buffer == old buffer }
   claim if succeeds { message_size < result <= max_frame_size(message_size) }
-  claim if succeeds { buffer[result - 1] == 0 }
+  claim if succeeds { buffer[..result] == wire.frame((old buffer)[..message_size]) }
+  claim if succeeds { buffer[result - 1] == 0 and not buffer[..result - 1].has(0) }
   claim every i in max_frame_size(message_size)..buffer.size { buffer[i] == (old buffer)[i] }
   claim never allocates
   claim terminates
-  tested claim if succeeds { not buffer[..result - 1].has(0) }
 
+  proof if message_size <= buffer.size { laws.frame_has_one_zero(buffer[..message_size]) }
   short_size = message_size + short.overhead
   if short.min_size <= message_size <= short.max_size and short_size <= buffer.size {
     if short.encode(edit buffer[..short_size]) { return short_size }
@@ -61,16 +67,22 @@ pub fn encode(edit buffer: [u8], message_size: Size) -> Size fails NoRoom {
 simd fn encode_any(edit buffer: [u8], message_size: Size) -> Size {
   require buffer.size == max_frame_size(message_size)
   claim message_size < result <= buffer.size and buffer[result - 1] == 0
+  spec message = (old buffer)[..message_size]
+  claim buffer[..result] == wire.frame(message)
 
   sum = checksum.of(buffer[..message_size])
   if rows.size <= message_size <= cobs.max_medium_size and not checksum.has_zero(sum) {
     cobs.stuff_medium(edit buffer[..buffer.size - 1], message_size)
     buffer.store_le32(1 + message_size, sum)
     buffer[buffer.size - 1] = delimiter
+    prove blocks.starts_stuffed(buffer, message, 4)
+    prove buffer[1 + message_size..5 + message_size] == wire.checksum_bytes(message)
+    proof blocks.frame_with_plain_checksum(buffer, message)
     return buffer.size
   }
 
   buffer.store_le32(message_size, sum)
+  prove buffer[..message_size + 4] == message + wire.checksum_bytes(message)
   stuffed_size = cobs.stuff(edit buffer[..buffer.size - 1], message_size + checksum.size)
   buffer[stuffed_size] = delimiter
   stuffed_size + 1

@@ -12,7 +12,17 @@ pub inline fn row_of(lane: fn(masks.Lane16) -> u8) -> Row {
   row
 }
 
+pub spec fn byte_of(word: u64, k: Int) -> u8 {
+  require 0 <= k < 8
+
+  u8.wrap(word >> (8 * k))
+}
+
 pub inline fn of_words(first: u64, second: u64) -> Row {
+  claim every k in 0..size {
+    result[k] == if k < 8 { byte_of(first, k) } else { byte_of(second, k - 8) }
+  }
+
   var row = [u8(0); size]
   row.store_le64(0, first)
   row.store_le64(8, second)

@@ -2,7 +2,11 @@
 // overlap. They fit in one vector, so nothing here branches on its size or on where its zeros are.
 
 import ./checksum
+import ./proofs/blocks { code_for, next_zero, starts_stuffed }
 import ./rows { Row, Twins }
+import ./wire
+
+part proofs/short
 
 pub const min_size = 8
 pub const max_size = 16
@@ -15,23 +19,37 @@ pub const overhead = 6
 // this changes nothing and returns false.
 pub inline fn encode(edit frame: [u8]) -> Bool {
   require min_size + overhead <= frame.size <= max_size + overhead
+  spec message = (old frame)[..old frame.size - overhead]
+  claim frame == if result { wire.frame(message) } else { old frame }
 
   size = frame.size - overhead
   first = frame.load_le64(0)
   last = frame.load_le64(size - 8)
-  sum = checksum.of_row(
-    max_size - size,
-    rows.of_words(checksum.padded(first, max_size - size), last),
-  )
+  proof word_has_bytes(frame, 0)
+  proof word_has_bytes(frame, size - 8)
+  padded = rows.of_words(checksum.padded(first, max_size - size), last)
+  prove every k in 0..16 {
+    padded[k] == if k < 16 - size { 0 } else { message[k - (16 - size)] }
+  }
+
+  prove padded[16 - size..] == message
+  sum = checksum.of_row(max_size - size, padded)
   if checksum.has_zero(sum) { return false }
 
   // The lanes of `first` that overlap `last` get wrong codes, so `last` has to be stored after it.
-  (stuffed, farthest) = rows.stuff(rows.of_words(first, last), distances_to_end[size - min_size])
+  words = rows.of_words(first, last)
+  (stuffed, farthest) = rows.stuff(words, distances_to_end[size - min_size])
+  prove every k in 0..16 { words[k] == message[index_of_lane(size, k)] }
+  proof farthest_zeros(message, words, distances_to_end[size - min_size])
   frame[0] = u8(size + 1 + checksum.size) -% farthest
   frame.store_le64(1, stuffed.load_le64(0))
   frame.store_le64(1 + size - 8, stuffed.load_le64(8))
   frame.store_le32(1 + size, sum)
   frame[frame.size - 1] = 0
+  prove every i in 0..size { frame[1 + i] == stuffed[lane_of_index(size, i)] }
+  prove starts_stuffed(frame, message, 4)
+  prove frame[1 + size..5 + size] == wire.checksum_bytes(message)
+  proof blocks.frame_with_plain_checksum(frame, message)
   true
 }
 

@@ -73,3 +73,17 @@ pub proof fn stuffed_with_tail(out: [u8], bytes: [u8], tail: [u8]) {
 
   prove every i in 0..all.size + 1 { whole[i] == stuffed(all)[i] } by { stuffed_at(all, i - 1) }
 }
+
+// A checksum that has no zero is sent as it is.
+pub proof fn frame_with_plain_checksum(out: [u8], message: [u8]) {
+  spec sum = wire.checksum_bytes(message)
+
+  require message.size <= 250, out.size == message.size + 6, every k in 0..4 { sum[k] != 0 }
+  require starts_stuffed(out, message, 4)
+  require out[message.size + 1..message.size + 5] == sum, out[message.size + 5] == 0
+
+  claim out == wire.frame(message)
+
+  stuffed_with_tail(out, message, sum)
+  prove out == out[..message.size + 1] + sum + [0]
+}
