@@ -34,8 +34,9 @@ pub inline fn padded(word: u64, padding: Padding) -> u64 {
 // Returns the checksum of a message that's been padded to 16 bytes. With one size for all such
 // messages, the library's branches are always predicted.
 pub inline fn of_row(padding: Padding, row: [u8; 16]) -> u32 {
-  proved require every k in 0..padding { row[k] == 0 }
-  claim result == wire.checksum(row[padding..]) by { padding_changes_nothing(padding, row) }
+  claim if every k in 0..padding { row[k] == 0 } { result == wire.checksum(row[padding..]) } by {
+    padding_changes_nothing(padding, row)
+  }
 
   crc.crc32c(seeds[padding], row)
 }

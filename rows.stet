@@ -1,6 +1,9 @@
 // Stuffing and unstuffing within one vector, with no branch on the bytes.
 
 import masks
+import ./proofs/hops { code_from, unstuffed_byte }
+
+part proofs/rows
 
 pub const size = 16
 
@@ -125,7 +128,11 @@ inline fn max_with_later(row: Row, step: Size) -> Row {
 // A shuffle treats each half as a row of its own.
 pub type Twins = [u8; 2 * size]
 
-pub inline fn twins(row: Row) -> Twins { twins_of(k => row[k % size]) }
+pub inline fn twins(row: Row) -> Twins {
+  claim every k in 0..2 * size { result[k] == row[k % size] }
+
+  twins_of(k => row[k % size])
+}
 
 inline fn twins_of(lane: fn(masks.Lane32) -> u8) -> Twins {
   var both = [u8(0); 2 * size]
@@ -143,6 +150,8 @@ const places: Twins = twins(row_of(k => first_place + u8(k)))
 
 // Reads the table at each place. This is written so that it compiles to one shuffle.
 pub inline fn shuffled(table: Twins, at: Twins) -> Twins {
+  claim every k in 0..2 * size { result[k] == looked_up(table, k, at[k]) }
+
   var found = [u8(0); 2 * size]
   for k in 0..2 * size {
     found[k] = if at[k] >= end_place { 0 } else { table[(k & size) + Int(at[k] & 15)] }
@@ -153,6 +162,8 @@ pub inline fn shuffled(table: Twins, at: Twins) -> Twins {
 
 // Moves each place on by its distance.
 pub inline fn advanced(from: Twins, distances: Twins) -> Twins {
+  claim every k in 0..2 * size { result[k] == min(from[k] + distances[k], 255) }
+
   var to = from
   for k in 0..2 * size { to[k] = u8(min(u16(from[k]) + u16(distances[k]), 255)) }
   to
@@ -165,17 +176,51 @@ const own_bits: Twins = twins_of(k => if k < 8 or k >= 24 { u8(1) << (k % 8) } e
 // zero. Returns the row, and in every lane the first place beyond it that the codes lead to. If a
 // code is zero, that's its own place instead.
 pub inline fn unstuff(row: Twins, entry: Twins) -> (Row, Twins) {
+  spec first = Int(entry[0]) - first_place
+  proved require are_twins(row) and every k in 0..2 * size { entry[k] == entry[0] }
+  claim if first >= 0 {
+    every k in 0..2 * size { result.1[k] == place_of(code_from(row, first, size)) }
+  }
+
+  claim if first >= 0 and code_from(row, first, size) >= size {
+    every k in 0..size { result.0[k] == unstuffed_byte(row, first, k) }
+  }
+
   // Each lane is taken to be a code, and knows where some number of hops from it lead, and which
   // lanes they leave from. Each pass doubles that number, from 1 to 16.
   var targets = advanced(places, row), visited = own_bits
-  for _ in 0..4 {
+  proof first_hop(row, targets)
+  spec var span = 1
+  for _pass in 0..4 {
+    invariant span == 1 << _pass and have_hopped(row, span, targets, visited)
+
+    spec (old_targets, old_visited) = (targets, visited)
     more = shuffled(visited, targets)
     for k in 0..2 * size { visited[k] |= more[k] }
     targets = followed(targets, targets)
+    proof hops_double(row, span, old_targets, old_visited, targets, visited)
+    spec span *= 2
+  }
+
+  prove every k in 0..2 * size {
+    if first >= 0 {
+      max(looked_up(targets, k, entry[0]), entry[0]) == place_of(code_from(row, first, size))
+    }
+  } by {
+    hops_are_done(row, targets, visited, entry[0], k)
   }
 
   var codes = shuffled(visited, entry), unstuffed = [u8(0); size]
   for k in 0..2 * size { codes[k] &= own_bits[k] }
+  prove every k in 0..size {
+    if first >= 0 and code_from(row, first, size) >= size {
+      (codes[k] | codes[k + size] != 0) == (code_from(row, first, k) == k)
+    }
+  } by {
+    hops_are_done(row, targets, visited, entry[0], k)
+    hops_are_done(row, targets, visited, entry[0], k + size)
+  }
+
   for k in 0..size {
     unstuffed[k] = if codes[k] | codes[k + size] == 0 { row[k] } else { 0 }
   }
@@ -185,6 +230,8 @@ pub inline fn unstuff(row: Twins, entry: Twins) -> (Row, Twins) {
 
 // Replaces each place in the row by its target, which is never before it.
 inline fn followed(from: Twins, targets: Twins) -> Twins {
+  claim every k in 0..2 * size { result[k] == max(looked_up(targets, k, from[k]), from[k]) }
+
   var to = shuffled(targets, from)
   for k in 0..2 * size { to[k] = max(to[k], from[k]) }
   to
