@@ -6,10 +6,11 @@
 import masks
 import ./laws
 import ./proofs/blocks { code_for, next_zero, starts_stuffed, stuffed_byte }
+import ./proofs/hops { code_from, joined, unstuffed_byte, unstuffed_from }
 import ./rows { Row }
 import ./wire
 
-part proofs/stuffing
+part proofs/stuffing, proofs/unstuffing
 
 // The most bytes that a block holds after its code.
 const full_run = 254
@@ -249,11 +250,20 @@ inline fn put_row(edit buffer: [u8], to: Size, row: Row, overlap: Size, code_at:
 // The caller has cut the stream at its zeros, so a zero inside a block isn't looked for.
 pub inline fn unstuff(edit buffer: [u8]) -> Size? {
   claim if result is some(size) { size < buffer.size }
+  claim is_unstuffed(buffer, old buffer, result)
 
   if 0 < buffer.size <= max_hopped_size {
     if unstuff_by_hops(edit buffer) { buffer.size - 1 } else { none }
   } else {
     unstuff_long(edit buffer)
+  }
+}
+
+spec fn is_unstuffed(buffer: [u8], blocks: [u8], size: Size?) -> Bool {
+  if size is some(n) {
+    n < buffer.size and wire.unstuffed(blocks) == some(buffer[1..1 + n])
+  } else {
+    wire.unstuffed(blocks) is none
   }
 }
 
@@ -264,21 +274,32 @@ const max_hopped_size = 80
 // to the buffer's end.
 inline fn unstuff_by_hops(edit buffer: [u8]) -> Bool {
   require 0 < buffer.size <= full_run
+  claim wire.unstuffed(old buffer) == if result { some(buffer[1..]) } else { none }
+
+  spec input = buffer[..]
+  proof hops.whole_blocks_end_exactly(input, 0)
 
   // Text has few zeros, so two hops are made whether or not there's a code to hop from, which saves
   // a mispredicted branch. Beyond the end, they find the first code's zero, and stay where they
   // are.
   var at = Int(replace(edit buffer[0], 0))
   for _ in 0..2 {
+    invariant has_hopped_to(buffer, input, at)
+
+    proof hop_is_made(buffer, input, at)
     at += replace(edit buffer[if at < buffer.size { at } else { 0 }], 0)
   }
 
   while at < buffer.size {
+    invariant has_hopped_to(buffer, input, at)
+
+    proof hop_is_made(buffer, input, at)
     code = replace(edit buffer[at], 0)
     if code == 0 { return false }
     at += code
   }
 
+  proof if at == buffer.size { hops.short_blocks_unstuff(input, buffer[1..]) }
   at == buffer.size
 }
 
@@ -291,18 +312,34 @@ const max_run_beyond_row = 64
 
 inline fn unstuff_long(edit buffer: [u8]) -> Size? {
   claim if result is some(size) { size < buffer.size }
+  claim is_unstuffed(buffer, old buffer, result)
 
+  spec input = buffer[..]
   var code = try buffer.first(), from = 1, to = 1
+  proof hops.code_opens_block(input, 0)
   loop {
+    invariant 1 <= to <= from <= buffer.size
+    invariant if code == 0 {
+      wire.unstuffed(input) is none
+    } else {
+      is_unstuffed_up_to(buffer, input, from, to, code - 1)
+    }
+
     var run = Int(code) - 1
     if run < 0 { return none }
     if run < min_hopped_run {
       var entry = [rows.first_place + u8(run); 2 * rows.size]
       while from + rows.size <= buffer.size {
-        (row, exit) = rows.unstuff(rows.twins(rows.load(buffer, from)), entry)
+        invariant 0 <= run < max_run_beyond_row and is_unstuffed_up_to(buffer, input, from, to, run)
+        invariant every k in 0..2 * rows.size { entry[k] == rows.first_place + run }
+
+        spec before = buffer[..]
+        loaded = rows.twins(rows.load(buffer, from))
+        (row, exit) = rows.unstuff(loaded, entry)
         run_beyond = Int(exit[0]) - rows.end_place
         if run_beyond < 0 or run_beyond >= max_run_beyond_row { break }
         rows.store(edit buffer, to, row)
+        proof row_is_unstuffed(buffer, before, input, from, to, run, loaded, run_beyond)
         for k in 0..2 * rows.size { entry[k] = exit[k] -% rows.size }
         from += rows.size
         to += rows.size
@@ -310,17 +347,25 @@ inline fn unstuff_long(edit buffer: [u8]) -> Size? {
       }
     }
 
+    prove is_unstuffed_up_to(buffer, input, from, to, run)
     if run > buffer.size - from { return none }
+    spec done = buffer[1..to]
+    spec block = input[from..from + run]
     if to < from { buffer.copy_items(from, to, run) }
     to += run
     from += run
+    prove buffer[1..to] == done + block
     if from == buffer.size { return to - 1 }
 
+    proof hops.code_opens_block(input, from)
     code = buffer[from]
     from += 1
     if run < full_run {
       buffer[to] = 0
       to += 1
     }
+
+    prove buffer[1..to] == done + if run == full_run { block } else { block + [0] }
+    prove wire.unstuffed(input) == joined(buffer[1..to], wire.unstuffed(input[from - 1..]))
   }
 }
