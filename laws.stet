@@ -219,3 +219,14 @@ spec fn frame_count(stream: [u8]) -> Int {
 proof fn unfinished_is_last_run(stream: [u8]) {
   claim (unfinished(stream).size > 0) == (stream.size > 0 and stream[stream.size - 1] != 0)
 }
+
+pub proof fn verdict_follows_checksum(blocks: [u8], message: [u8], sum: u32, limit: Int) {
+  require blocks.size <= wire.max_frame_size(limit), message.size <= limit
+  require unstuffed(blocks) == some(message + wire.bytes_of(sum))
+  claim verdict(blocks, limit)
+    == if sum == wire.checksum(message) { :message(message) } else { :bad_checksum }
+
+  bytes = message + wire.bytes_of(sum)
+  prove bytes[..message.size] == message and bytes[message.size..] == wire.bytes_of(sum)
+  prove (wire.bytes_of(sum) == wire.checksum_bytes(message)) == (sum == wire.checksum(message))
+}

@@ -2,7 +2,9 @@
 // overlap. They fit in one vector, so nothing here branches on its size or on where its zeros are.
 
 import ./checksum
+import ./laws
 import ./proofs/blocks { code_for, next_zero, starts_stuffed }
+import ./proofs/hops { code_from, unstuffed_byte }
 import ./rows { Row, Twins }
 import ./wire
 
@@ -69,19 +71,43 @@ fn all_distances_to_end() -> [Row; size_count] {
 // A message is in the last lanes of its row.
 pub type Opened = message(Row) | malformed | bad_checksum
 
+pub spec fn is_verdict(opened: Opened, frame: [u8]) -> Bool {
+  verdict = wire.verdict(frame, max_size)
+  match opened {
+    :message(row) => verdict == :message(row[min(max_size, max(0, max_size + 5 - frame.size))..])
+    :malformed => verdict is :malformed
+    :bad_checksum => verdict is :bad_checksum
+  }
+}
+
 // Unstuffs and checks a frame that has no delimiter.
 pub inline fn open(frame: [u8]) -> Opened {
   require min_size <= message_size(frame.size) <= max_size
+  claim frame[0] == 0 or is_verdict(result, frame)
 
   size = message_size(frame.size)
   layout = layouts[size - min_size]
   words = rows.twins(rows.of_words(frame.load_le64(1), frame.load_le64(1 + size - 8)))
   entry = rows.advanced(layout.first_code_place, [frame[0]; 2 * rows.size])
-  (message, exit) = rows.unstuff(rows.shuffled(words, layout.sources), entry)
+  aligned = rows.shuffled(words, layout.sources)
+  proof word_has_bytes(frame, 1)
+  proof word_has_bytes(frame, 1 + size - 8)
+  prove every k in 0..32 { words[k] == frame[1 + index_of_lane(size, k % 16)] }
+  proof message_is_aligned(frame, words, aligned)
+  prove every k in 0..32 { entry[k] == rows.place_of(15 - size + frame[0]) }
+  (message, exit) = rows.unstuff(aligned, entry)
 
   var sum = frame.load_le32(1 + size)
+  spec first_code_at = Int(exit[0]) - rows.end_place
+  proof checksum_has_bytes(frame, 1 + size)
+  proof if frame[0] != 0 { frame_is_opened(frame, aligned, message, first_code_at) }
   if exit[0] != rows.end_place + checksum.size {
     sum = unstuffed_checksum(sum, Int(exit[0]) - rows.end_place) else return :malformed
+  }
+
+  proof if frame[0] != 0 {
+    prove wire.unstuffed(frame) == some(message[max_size - size..] + wire.bytes_of(sum))
+    laws.verdict_follows_checksum(frame, message[max_size - size..], sum, max_size)
   }
 
   if sum != checksum.of_row(max_size - size, message) { return :bad_checksum }
@@ -94,8 +120,30 @@ pub inline fn message_size(frame_size: Size) -> Int { frame_size - 1 - checksum.
 
 // Follows the codes from one of the checksum's bytes, or returns none if they miss its end.
 inline fn unstuffed_checksum(stuffed: u32, first_code_at: Int) -> u32? {
+  spec bytes = wire.bytes_of(stuffed)
+  claim (result is not none) == ends_exactly(bytes, first_code_at)
+  claim if result is some(sum) { wire.bytes_of(sum) == unstuffed_four(bytes, first_code_at) }
+
   var sum = stuffed, at = first_code_at
   while 0 <= at < checksum.size {
+    invariant at == first_code_at
+      or (0 <= first_code_at <= at and code_from(bytes, first_code_at, min(at, 4)) == at)
+    invariant every k in 0..4 {
+      wire.bytes_of(sum)[k]
+        == if first_code_at <= k < at { unstuffed_byte(bytes, first_code_at, k) } else { bytes[k] }
+    }
+
+    proof code_is_cleared(sum, at)
+    prove every limit in at..5 {
+      code_from(bytes, first_code_at, limit) == code_from(bytes, at, limit)
+    } by {
+      hops.add_up(bytes, first_code_at, at, limit)
+    }
+
+    prove every limit in at + 1..min(at + bytes[at], 4) + 1 {
+      code_from(bytes, at, limit) == at + bytes[at]
+    }
+
     code = (sum >> (8 * at)) & 0xff
     if code == 0 { return none }
     sum ^= code << (8 * at)

@@ -31,10 +31,11 @@ pub spec fn unstuffed(blocks: [u8]) -> List<u8>? {
 
 pub spec fn checksum(message: [u8]) -> u32 { crc.crc32c_of(0, "kiln".bytes + message) }
 
-pub spec fn checksum_bytes(message: [u8]) -> [u8] {
-  sum = checksum(message)
+pub spec fn bytes_of(sum: u32) -> [u8] {
   [u8.wrap(sum), u8.wrap(sum >> 8), u8.wrap(sum >> 16), u8.wrap(sum >> 24)]
 }
+
+pub spec fn checksum_bytes(message: [u8]) -> [u8] { bytes_of(checksum(message)) }
 
 pub spec fn frame(message: [u8]) -> [u8] { stuffed(message + checksum_bytes(message)) + [0] }
 

@@ -60,3 +60,127 @@ proof fn farthest_zero_from(message: [u8], words: Row, distances: Row, lane: Int
   zero = next_zero(message, from)
   prove zero == size or words[lane_of_index(size, zero)] == 0
 }
+
+proof fn checksum_has_bytes(bytes: [u8], at: Int) {
+  require 0 <= at, at + 4 <= bytes.size
+  claim wire.bytes_of(bytes.load_le32(at)) == bytes[at..at + 4]
+}
+
+proof fn code_is_cleared(sum: u32, at: Int) {
+  spec code = (sum >> (8 * at)) & 0xff
+
+  require 0 <= at < 4
+
+  claim code == wire.bytes_of(sum)[at]
+  claim every k in 0..4 {
+    wire.bytes_of(sum ^ u32(code << (8 * at)))[k] == if k == at { 0 } else { wire.bytes_of(sum)[k] }
+  } by {
+    cases at
+  }
+}
+
+spec fn ends_exactly(bytes: [u8], first: Int) -> Bool {
+  first >= 0 and code_from(bytes, first, bytes.size) == bytes.size
+}
+
+spec fn unstuffed_four(bytes: [u8], first: Int) -> [u8] {
+  require bytes.size == 4, first >= 0
+
+  [
+    unstuffed_byte(bytes, first, 0),
+    unstuffed_byte(bytes, first, 1),
+    unstuffed_byte(bytes, first, 2),
+    unstuffed_byte(bytes, first, 3),
+  ]
+}
+
+// The row has zeros, and then the frame's bytes from after its first code to before its checksum.
+spec fn is_aligned(row: Twins, frame: [u8]) -> Bool {
+  padding = 21 - frame.size
+  0 <= padding <= 8 and every k in 0..16 {
+    row[k] == if k < padding { 0 } else { frame[k + 1 - padding] }
+  }
+}
+
+proof fn message_is_aligned(frame: [u8], words: Twins, aligned: Twins) {
+  spec size = frame.size - 5
+
+  require min_size <= size <= max_size
+  require every k in 0..32 { words[k] == frame[1 + index_of_lane(size, k % 16)] }
+  require every k in 0..32 {
+    aligned[k] == rows.looked_up(words, k, layouts[size - min_size].sources[k])
+  }
+
+  claim rows.are_twins(aligned) and is_aligned(aligned, frame)
+  claim every k in 0..32 {
+    layouts[size - min_size].first_code_place[k] == rows.first_place + 15 - size
+  } by {
+    cases size
+  }
+
+  padding = 16 - size
+  prove every k in 0..32 {
+    Int(layouts[size - min_size].sources[k])
+      == if k % 16 < padding { 128 } else if k % 16 < 8 { k % 16 - padding } else { k % 16 }
+  } by {
+    cases size
+  }
+
+  prove every k in 0..32 {
+    aligned[k] == if k % 16 < padding { 0 } else { frame[k % 16 + 1 - padding] }
+  }
+}
+
+// The codes are followed through the row, and then from `next` through the checksum.
+proof fn frame_is_opened(frame: [u8], aligned: Twins, message: Row, next: Int) {
+  spec padding = 21 - frame.size
+  spec first = min(padding - 1 + frame[0], 143)
+  spec tail = frame[frame.size - 4..]
+
+  require is_aligned(aligned, frame), frame[0] != 0
+  require rows.end_place + next == rows.place_of(code_from(aligned, first, 16))
+  require next < 0 or every k in 0..16 { message[k] == unstuffed_byte(aligned, first, k) }
+
+  claim next < 0 or every k in 0..padding { message[k] == 0 }
+  claim wire.unstuffed(frame)
+    == if ends_exactly(tail, next) {
+      some(message[padding..] + unstuffed_four(tail, next))
+    } else {
+      none
+    }
+
+  end = frame.size - 4
+  hops.whole_blocks_end_exactly(frame, 0)
+  hops.add_up(frame, 0, end, frame.size)
+  if first < 143 {
+    prove every k in padding..17 {
+      code_from(aligned, first, k) + 1 - padding == code_from(frame, 0, k + 1 - padding)
+    } by {
+      hops.same_in_copy(aligned, frame, 1 - padding, first, k)
+    }
+  }
+
+  prove end + next == min(code_from(frame, 0, end), end + 127)
+  if 0 <= next < 127 {
+    prove every k in 0..5 {
+      code_from(tail, next, k) + end == code_from(frame, 0, end + k)
+    } by {
+      hops.same_in_copy(tail, frame, end, next, k)
+      hops.add_up(frame, 0, end, end + k)
+    }
+  }
+
+  prove ends_exactly(tail, next) == (code_from(frame, 0, frame.size) == frame.size)
+  if ends_exactly(tail, next) {
+    out = message[padding..] + unstuffed_four(tail, next)
+    prove every k in 0..end - 1 { out[k] == unstuffed_byte(frame, 0, 1 + k) } by {
+      prove out[k] == unstuffed_byte(aligned, first, k + padding)
+    }
+
+    prove every k in end - 1..out.size { out[k] == unstuffed_byte(frame, 0, 1 + k) } by {
+      prove out[k] == unstuffed_byte(tail, next, k + 1 - end)
+    }
+
+    hops.short_blocks_unstuff(frame, out)
+  }
+}
