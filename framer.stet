@@ -18,7 +18,9 @@ import ./laws
 import ./proofs/blocks
 import ./rows
 import ./short
-import ./wire
+import ./wire { Verdict }
+
+part proofs/decoder
 
 pub const delimiter: u8 = 0
 
@@ -98,6 +100,14 @@ pub data Counts {
 
 pub fn Counts.dropped(self) -> Int { @malformed + @too_long + @bad_checksum }
 
+// Each of these verdicts has been counted once, under its own name.
+spec fn Counts.has_added(self, before: Counts, verdicts: [Verdict]) -> Bool {
+  @delivered == before.delivered + verdicts.count(each => each is :message(_))
+    and @malformed == before.malformed + verdicts.count(each => each is :malformed)
+    and @too_long == before.too_long + verdicts.count(each => each is :too_long)
+    and @bad_checksum == before.bad_checksum + verdicts.count(each => each is :bad_checksum)
+}
+
 // A fragment is searched and copied a window at a time, or a word at a time if it's smaller.
 const window = 32
 const word_size = 8
@@ -115,10 +125,38 @@ pub type Decoder {
 
   filled: Size = 0,  // This stops at `too_long_size()`.
   pub readonly counts: Counts = Counts {},
+
+  // Only proofs have these. They're all that has been fed, and all that `deliver` has been given.
+  pub readonly heard: ProofOnly<List<u8>> = proof_only([]),
+  pub readonly messages: ProofOnly<List<List<u8>>> = proof_only([]),
 } where filled + 2 * window <= buffer.size
+  // So the messages and the counts depend only on the stream, and not on how it was chopped up.
+  claim every pub method {
+    if (old self).is_faithful() { @is_faithful() }
+  }
+
+// The decoder has delivered and counted just what wire.stet says that it should, for all that it
+// has heard.
+pub spec fn Decoder.is_faithful(self) -> Bool { @has_heard(@heard) }
+
+spec fn Decoder.has_heard(self, stream: [u8]) -> Bool {
+  verdicts = wire.verdicts(stream, @max_message_size)
+  unfinished = wire.unfinished(stream)
+  @messages == wire.messages(verdicts)
+    and @counts.has_added(Counts {}, verdicts)
+    and @too_long_size() == wire.max_frame_size(@max_message_size) + 1
+    and @filled == min(unfinished.size, @too_long_size())
+    and (@filled == @too_long_size() or @stored() == unfinished)
+}
+
+pub spec fn Decoder.limit(self) -> Int { @max_message_size }
+
+spec fn Decoder.stored(self) -> [u8] { @buffer[window..window + @filled] }
 
 // Makes a decoder for messages of up to this size. This is the only call that allocates.
 pub fn Decoder.new(max_message_size: Size) -> Decoder {
+  claim result.is_faithful() and result.heard == [] and result.limit() == max_message_size
+
   // The delimiter isn't stored. Its byte is for the empty block that some encoders add to a full
   // one.
   too_long_size = max_frame_size(max_message_size) + 1
@@ -132,6 +170,8 @@ inline fn Decoder.too_long_size(self) -> Size { @buffer.size - 2 * window }
 // message is lent from the decoder's buffer, so copy it to keep it. `deliver` has to catch its own
 // failures, since one that passed through here would lose the rest of the fragment.
 pub fn Decoder.feed(edit self, fragment: [u8], deliver: fn([u8])) {
+  claim @heard == old @heard + fragment
+
   // Whatever came before a delimiter, the decoder is then at the start of a frame, with all its
   // room.
   claim if fragment.last() == delimiter { @filled == 0 }
@@ -139,22 +179,35 @@ pub fn Decoder.feed(edit self, fragment: [u8], deliver: fn([u8])) {
 
   // A few bytes seldom complete a frame, so they're stored without the cost of a call.
   stored = if fragment.size < word_size { @store_by_bytes(fragment, 0) } else { 0 }
+  proof if (old self).is_faithful() { run_is_heard(self, old self, @heard, fragment, 0, stored) }
   if stored < fragment.size { @feed_from(fragment, stored, deliver) }
+  @heard = proof_only(@heard + fragment)
 }
 
 simd fn Decoder.feed_from(edit self, fragment: [u8], from: Size, deliver: fn([u8])) {
   require from < fragment.size
   claim if fragment.last() == delimiter { @filled == 0 }
   claim @buffer.size == old @buffer.size and @max_message_size == old @max_message_size
+  spec was_faithful =
+    (old self).has_heard(old @heard + fragment[..from]) and (from == 0 or fragment.size < word_size)
+  claim @heard == old @heard
+  claim if was_faithful { @has_heard(@heard + fragment) }
 
   var at = from
   loop {
     invariant at < fragment.size or @filled == 0
+    invariant at == from or @filled == 0
+    invariant at <= fragment.size and if was_faithful { @has_heard(@heard + fragment[..at]) }
     decreases fragment.size - at
 
+    spec before_run = self
     end = @store_until_delimiter(fragment, at)
+    proof if was_faithful { run_is_heard(self, before_run, @heard, fragment, at, end) }
     if end >= fragment.size { return }
+
+    spec before_end = self
     @end_stored_frame(deliver)
+    proof if was_faithful { delimiter_is_heard(self, before_end, @heard, fragment, end) }
     at = @pass_short_frames(fragment, end + 1, deliver)
   }
 }
@@ -164,6 +217,10 @@ inline fn Decoder.store_until_delimiter(edit self, fragment: [u8], from: Size) -
   require from <= fragment.size
   claim from <= result <= fragment.size
   claim @has_stored(old self, fragment, from, result)
+  claim result == fragment.size or fragment[result] == delimiter
+  claim if from == 0 or old @filled == 0 or fragment.size < word_size {
+    @has_kept(old self, fragment, from, result)
+  }
 
   if fragment.size >= window { return @store_by_steps(fragment, from, window) }
   if fragment.size >= word_size { return @store_by_steps(fragment, from, word_size) }
@@ -174,9 +231,13 @@ inline fn Decoder.store_by_bytes(edit self, fragment: [u8], from: Size) -> Size 
   require from <= fragment.size
   claim from <= result <= fragment.size
   claim @has_stored(old self, fragment, from, result)
+  claim result == fragment.size or fragment[result] == delimiter
+  claim @has_kept(old self, fragment, from, result)
 
   var at = from
   while at < fragment.size and fragment[at] != delimiter {
+    invariant @has_stored(old self, fragment, from, at) and @has_kept(old self, fragment, from, at)
+
     @buffer[window + @filled] = fragment[at]
     @filled = min(@filled + 1, @too_long_size())
     at += 1
@@ -189,12 +250,21 @@ inline fn Decoder.store_by_steps(edit self, fragment: [u8], from: Size, step: Si
   require from <= fragment.size, step == window or step == word_size, step <= fragment.size
   claim from <= result <= fragment.size
   claim @has_stored(old self, fragment, from, result)
+  claim result == fragment.size or fragment[result] == delimiter
+
+  // Otherwise a step that began before `from` would overwrite part of the frame.
+  spec is_start = from == 0 or old @filled == 0
+  claim if is_start { @has_kept(old self, fragment, from, result) }
 
   var at = from, filled = @filled
   loop {
     // Every byte so far belongs to the frame, and is counted until the frame is too long.
     invariant from <= at <= fragment.size and every i in from..at { fragment[i] != delimiter }
     invariant filled == min(@filled + at - from, @too_long_size())
+    invariant if is_start and filled < @too_long_size() {
+      is_appended(@buffer, old @buffer, @filled, fragment, from, at)
+    }
+
     decreases fragment.size - at
 
     // The fragment's last step may begin before `at`. Those bytes have been stored already, or they
@@ -202,6 +272,10 @@ inline fn Decoder.store_by_steps(edit self, fragment: [u8], from: Size, step: Si
     first = min(at, fragment.size - step)
     to = window + filled - (at - first)
     @buffer[to..to + step].copy_from(fragment[first..first + step])
+    prove if is_start and filled < @too_long_size() {
+      is_appended(@buffer, old @buffer, @filled, fragment, from, first + step)
+    }
+
     run = run_in_step(fragment, first, step, at - first)
     if run < step {
       @filled = min(filled + run, @too_long_size())
@@ -222,6 +296,7 @@ inline fn run_in_step(fragment: [u8], first: Size, step: Size, skipped: Size) ->
   require step == window or step == word_size, first + step <= fragment.size, skipped <= step
   claim result <= step - skipped
   claim every k in skipped..skipped + result { fragment[first + k] != delimiter }
+  claim skipped + result == step or fragment[first + skipped + result] == delimiter
 
   delimiters = if step == window {
     delimiters_in_window(fragment, first)
@@ -240,6 +315,8 @@ inline fn clear_bits_between(mask: u64, start: Size, end: Size) -> Size {
     if start <= k < start + result { not has_bit(mask, k) }
   } by bits
 
+  claim start + result == end or has_bit(mask, start + result) by bits
+
   ((mask | (1 << end)) >> start).trailing_zeros()
 }
 
@@ -247,6 +324,8 @@ fn Decoder.store_by_search(edit self, fragment: [u8], from: Size) -> Size {
   require from <= fragment.size
   claim from <= result <= fragment.size
   claim @has_stored(old self, fragment, from, result)
+  claim result == fragment.size or fragment[result] == delimiter
+  claim @has_kept(old self, fragment, from, result)
 
   run = fragment[from..].find_or_end(delimiter)
   count = min(run, @too_long_size() - @filled)
@@ -262,6 +341,12 @@ spec fn Decoder.has_stored(self, before: Decoder, fragment: [u8], from: Int, end
     and @filled == min(before.filled + end - from, @too_long_size())
 }
 
+// The buffer has those bytes after the ones that it had, unless the frame is now too long.
+spec fn Decoder.has_kept(self, before: Decoder, fragment: [u8], from: Int, end: Int) -> Bool {
+  @filled == @too_long_size()
+    or is_appended(@buffer, before.buffer, before.filled, fragment, from, end)
+}
+
 // Opens short frames straight from the fragment, and returns the start of the first that's of
 // another size or unfinished.
 inline fn Decoder.pass_short_frames(
@@ -272,6 +357,8 @@ inline fn Decoder.pass_short_frames(
 ) -> Size {
   require from <= fragment.size
   claim from <= result <= fragment.size
+  spec was_faithful = (old self).has_heard(old @heard + fragment[..from]) and old @filled == 0
+  claim if was_faithful { @has_heard(@heard + fragment[..result]) }
 
   if fragment.size < window { return from }
 
@@ -279,13 +366,25 @@ inline fn Decoder.pass_short_frames(
   // frame's end doesn't wait for a load whose address depends on the one before.
   var at = from, delimiters = delimiters_from(fragment, at)
   loop {
+    invariant at <= fragment.size and marks_delimiters(delimiters, fragment, at)
+    invariant if was_faithful { @has_heard(@heard + fragment[..at]) }
     decreases fragment.size - at
 
     // No bit is set beyond the fragment. Testing that here is cheaper than guarding each use below.
     size = masks.first_set_bit(delimiters)
     if not @is_short(size) or at + size >= fragment.size { return at }
-    delimiters = (delimiters | (delimiters_from(fragment, at + window) << window)) >> (size + 1)
-    @end_short_frame(short.open(fragment[at..at + size]), size, deliver)
+    prove fragment[at + size] == 0 and every i in at..at + size { fragment[i] != 0 }
+    next_delimiters = delimiters_from(fragment, at + window)
+    proof marks_move_on(delimiters, next_delimiters, fragment, at, size + 1)
+    delimiters = (delimiters | (next_delimiters << window)) >> (size + 1)
+
+    spec before = self
+    opened = short.open(fragment[at..at + size])
+    @end_short_frame(opened, size, deliver)
+    proof if was_faithful {
+      short_frame_is_heard(self, before, @heard, fragment, at, size, opened)
+    }
+
     at += size + 1
   }
 }
@@ -294,13 +393,18 @@ inline fn Decoder.pass_short_frames(
 inline fn delimiters_from(fragment: [u8], at: Size) -> u64 {
   require window <= fragment.size, at < fragment.size + window
   claim result < 1 << window
+  claim marks_delimiters(result, fragment, at)
 
   first = min(at, fragment.size - window)
+  proof bits_move_down(delimiters_in_window(fragment, first), at - first)
   delimiters_in_window(fragment, first) >> (at - first)
 }
 
 inline fn delimiters_in_window(fragment: [u8], first: Size) -> u64 {
   require first + window <= fragment.size
+  claim every k in 0..64 {
+    has_bit(result, k) == (k < window and fragment[first + k] == delimiter)
+  }
 
   u64(masks.bitmask_x32(k => fragment[first + k] == delimiter))
 }
@@ -311,11 +415,21 @@ inline fn Decoder.is_short(self, frame_size: Size) -> Bool {
 
 // Counts the stored frame, delivers its message if it's good, and makes ready for the next.
 inline fn Decoder.end_stored_frame(edit self, deliver: fn([u8])) {
+  claim @filled == 0
+  claim if (old self).is_storing() {
+    @has_judged(old self, (old self).stored_verdicts(old @filled))
+  }
+
   size = replace(edit @filled, 0)
   if @is_short(size) {
-    @end_short_frame(short.open(@buffer[window..window + size]), size, deliver)
+    opened = short.open(@buffer[window..window + size])
+    proof if (old self).is_storing() {
+      short_verdict_holds(opened, (old self).stored(), @max_message_size)
+    }
+
+    @end_short_frame(opened, size, deliver)
   } else if @end_other_frame(size) is some(message_size) {
-    deliver(@buffer[window + 1..window + 1 + message_size])
+    hand_over(@buffer[window + 1..window + 1 + message_size], deliver, edit @messages)
   }
 }
 
@@ -326,22 +440,39 @@ inline fn Decoder.end_short_frame(
   deliver: fn([u8]),
 ) {
   require @is_short(frame_size)
+  claim @has_judged(old self, [short_verdict(opened, frame_size)])
 
   match opened {
     :message(row) => {
       @counts.delivered += 1
       rows.store(edit @buffer, 0, row)
-      deliver(@buffer[rows.size - short.message_size(frame_size)..rows.size])
+      start = rows.size - short.message_size(frame_size)
+      prove @buffer[start..rows.size] == row[start..]
+      hand_over(@buffer[start..rows.size], deliver, edit @messages)
     }
     :malformed => @counts.malformed += 1
     :bad_checksum => @counts.bad_checksum += 1
   }
 }
 
+// Proofs can't see a call of `deliver`, so they go by this record. Never call it in any other way.
+inline fn hand_over(message: [u8], deliver: fn([u8]), edit messages: ProofOnly<List<List<u8>>>) {
+  claim messages == old messages + [message]
+
+  messages = proof_only(messages + [message])
+  deliver(message)
+}
+
 // Counts a stored frame. If it's good, this returns the size of its message, which starts one byte
 // after the frame did.
 simd fn Decoder.end_other_frame(edit self, frame_size: Size) -> Size? {
   claim if result is some(size) { size < frame_size < @too_long_size() }
+  spec verdicts = (old self).stored_verdicts(frame_size)
+  claim if @too_long_size() == wire.max_frame_size(@max_message_size) + 1 {
+    @counts.has_added(old @counts, verdicts)
+      and wire.messages(verdicts)
+        == if result is some(size) { [@buffer[window + 1..window + 1 + size]] } else { [] }
+  }
 
   if frame_size == 0 { return none }  // Zeros in a row are an idle line.
   if frame_size >= @too_long_size() {
@@ -366,9 +497,27 @@ type Opened = message(Size) | malformed | too_long | bad_checksum
 
 // Unstuffs and checks a frame that has no delimiter. Its message is left at frame[1].
 inline fn open(edit frame: [u8], max_message_size: Size) -> Opened {
+  spec verdict = wire.verdict(old frame, max_message_size)
+  claim if result is :message(size) { size < frame.size }
+  claim if frame.size <= wire.max_frame_size(max_message_size) {
+    match result {
+      :message(size) => verdict == :message(frame[1..1 + size])
+      :malformed => verdict is :malformed
+      :too_long => verdict is :too_long
+      :bad_checksum => verdict is :bad_checksum
+    }
+  }
+
   checked_size = cobs.unstuff(edit frame) else return :malformed
   size = Size.of(checked_size - checksum.size) else return :malformed
   if size > max_message_size { return :too_long }
+  proof if frame.size <= wire.max_frame_size(max_message_size) {
+    sum = frame.load_le32(1 + size)
+    prove wire.bytes_of(sum) == frame[1 + size..5 + size]
+    prove frame[1..1 + checked_size] == frame[1..1 + size] + wire.bytes_of(sum)
+    laws.verdict_follows_checksum(old frame, frame[1..1 + size], sum, max_message_size)
+  }
+
   if frame.load_le32(1 + size) != checksum.of(frame[1..1 + size]) { return :bad_checksum }
   :message(size)
 }

@@ -230,3 +230,7 @@ pub proof fn verdict_follows_checksum(blocks: [u8], message: [u8], sum: u32, lim
   prove bytes[..message.size] == message and bytes[message.size..] == wire.bytes_of(sum)
   prove (wire.bytes_of(sum) == wire.checksum_bytes(message)) == (sum == wire.checksum(message))
 }
+
+pub proof fn unstuffing_shrinks(blocks: [u8]) {
+  claim if unstuffed(blocks) is some(bytes) { bytes.size < blocks.size }
+}

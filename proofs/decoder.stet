@@ -1,0 +1,153 @@
+part of framer
+
+// The buffer's frame is the `filled` bytes that it had before, and then fragment[from..end].
+spec fn is_appended(
+  buffer: [u8],
+  before: [u8],
+  filled: Int,
+  fragment: [u8],
+  from: Int,
+  end: Int,
+) -> Bool {
+  start = window + filled
+  0 <= filled
+    and 0 <= from <= end <= fragment.size
+    and start + end - from <= buffer.size
+    and buffer.size == before.size
+    and every i in window..start + end - from {
+      buffer[i] == if i < start { before[i] } else { fragment[from + i - start] }
+    }
+}
+
+// The decoder has counted each of these verdicts, and delivered their messages.
+spec fn Decoder.has_judged(self, before: Decoder, verdicts: [Verdict]) -> Bool {
+  @counts.has_added(before.counts, verdicts)
+    and @messages == before.messages + wire.messages(verdicts)
+}
+
+// The buffer has the right size, and doesn't start with a delimiter.
+spec fn Decoder.is_storing(self) -> Bool {
+  @too_long_size() == wire.max_frame_size(@max_message_size) + 1
+    and (@filled == 0 or @filled == @too_long_size() or @buffer[window] != 0)
+}
+
+// What should become of the first `size` bytes that are stored, if a delimiter comes next.
+spec fn Decoder.stored_verdicts(self, size: Size) -> [Verdict] {
+  if size == 0 { return [] }
+  if size >= @too_long_size() { return [:too_long] }
+  [wire.verdict(@buffer[window..window + size], @max_message_size)]
+}
+
+spec fn short_verdict(opened: short.Opened, frame_size: Int) -> Verdict {
+  require 13 <= frame_size <= 21
+
+  match opened {
+    :message(row) => :message(row[21 - frame_size..])
+    :malformed => :malformed
+    :bad_checksum => :bad_checksum
+  }
+}
+
+// A frame that's within the limit has the same verdict under any other limit that it's within.
+proof fn short_verdict_holds(opened: short.Opened, frame: [u8], limit: Int) {
+  require 13 <= frame.size <= min(21, limit + 5), short.is_verdict(opened, frame)
+  claim short_verdict(opened, frame.size) == wire.verdict(frame, limit)
+
+  laws.unstuffing_shrinks(frame)
+}
+
+proof fn run_is_heard(
+  after: Decoder,
+  before: Decoder,
+  heard: [u8],
+  fragment: [u8],
+  from: Int,
+  end: Int,
+) {
+  require after.has_stored(before, fragment, from, end), after.has_kept(before, fragment, from, end)
+  require before.has_heard(heard + fragment[..from])
+  require after.has_judged(before, []), after.has_limit_of(before)
+  claim after.has_heard(heard + fragment[..end])
+
+  run = fragment[from..end]
+  laws.run_is_kept(heard + fragment[..from], run, before.max_message_size)
+  prove heard + fragment[..end] == heard + fragment[..from] + run
+  prove after.filled == after.too_long_size() or after.stored() == before.stored() + run
+}
+
+spec fn Decoder.has_limit_of(self, other: Decoder) -> Bool {
+  @buffer.size == other.buffer.size and @max_message_size == other.max_message_size
+}
+
+proof fn delimiter_is_heard(after: Decoder, before: Decoder, heard: [u8], fragment: [u8], at: Int) {
+  require 0 <= at < fragment.size, fragment[at] == 0, before.has_heard(heard + fragment[..at])
+  require after.filled == 0, after.has_limit_of(before)
+  require if before.is_storing() {
+    after.has_judged(before, before.stored_verdicts(before.filled))
+  }
+
+  claim after.has_heard(heard + fragment[..at + 1])
+
+  stream = heard + fragment[..at]
+  limit = before.max_message_size
+  laws.unfinished_has_no_zero(stream)
+  laws.delimiter_ends_frame(stream, limit)
+  prove before.is_storing()
+  prove heard + fragment[..at + 1] == stream + [0]
+  prove wire.verdicts(stream + [0], limit)
+    == wire.verdicts(stream, limit) + before.stored_verdicts(before.filled)
+}
+
+proof fn short_frame_is_heard(
+  after: Decoder,
+  before: Decoder,
+  heard: [u8],
+  fragment: [u8],
+  at: Int,
+  size: Int,
+  opened: short.Opened,
+) {
+  require 0 <= at, 13 <= size <= min(21, before.max_message_size + 5), at + size < fragment.size
+  require fragment[at + size] == 0, every i in at..at + size { fragment[i] != 0 }
+  require short.is_verdict(opened, fragment[at..at + size])
+  require before.has_heard(heard + fragment[..at]), before.filled == 0, after.filled == 0
+  require after.has_limit_of(before), after.has_judged(before, [short_verdict(opened, size)])
+  claim after.has_heard(heard + fragment[..at + size + 1])
+
+  stream = heard + fragment[..at]
+  frame = fragment[at..at + size]
+  limit = before.max_message_size
+  short_verdict_holds(opened, frame, limit)
+  laws.run_is_kept(stream, frame, limit)
+  laws.delimiter_ends_frame(stream + frame, limit)
+  prove wire.unfinished(stream + frame) == frame
+  prove heard + fragment[..at + size + 1] == stream + frame + [0]
+  prove wire.verdicts(stream + frame + [0], limit)
+    == wire.verdicts(stream, limit) + [short_verdict(opened, size)]
+}
+
+// Each bit is for a delimiter, and none is left out in the window from `at`.
+spec fn marks_delimiters(mask: u64, fragment: [u8], at: Int) -> Bool {
+  0 <= at and every k in 0..64 {
+    is_delimiter = at + k < fragment.size and fragment[at + k] == 0
+    if has_bit(mask, k) { is_delimiter } else { k >= window or not is_delimiter }
+  }
+}
+
+proof fn bits_move_down(mask: u64, count: Int) {
+  require 0 <= count < 64
+  claim every k in 0..64 { has_bit(mask >> count, k) == has_bit(mask, k + count) } by bits
+}
+
+proof fn marks_move_on(mask: u64, next: u64, fragment: [u8], at: Int, count: Int) {
+  require marks_delimiters(mask, fragment, at), marks_delimiters(next, fragment, at + window)
+  require next < 1 << window, 0 <= count <= window
+  claim marks_delimiters((mask | u64(next << window)) >> count, fragment, at + count)
+
+  both = mask | u64(next << window)
+  prove every k in 0..64 {
+    has_bit(both, k) == (has_bit(mask, k) or has_bit(next, k - window))
+  } by bits
+
+  bits_move_down(both, count)
+}
