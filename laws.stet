@@ -208,7 +208,7 @@ pub proof fn each_frame_counts_once(stream: [u8], limit: Int) {
   }
 }
 
-spec fn frame_count(stream: [u8]) -> Int {
+pub spec fn frame_count(stream: [u8]) -> Int {
   decreases stream.size
 
   if stream.size < 2 { return 0 }
@@ -233,4 +233,13 @@ pub proof fn verdict_follows_checksum(blocks: [u8], message: [u8], sum: u32, lim
 
 pub proof fn unstuffing_shrinks(blocks: [u8]) {
   claim if unstuffed(blocks) is some(bytes) { bytes.size < blocks.size }
+}
+
+pub proof fn verdicts_add_up(all: [wire.Verdict]) {
+  claim wire.messages(all).size == all.count(each => each is :message(_))
+  claim all.size
+    == all.count(each => each is :message(_))
+      + all.count(each => each is :malformed)
+      + all.count(each => each is :too_long)
+      + all.count(each => each is :bad_checksum)
 }
