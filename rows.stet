@@ -177,33 +177,37 @@ const own_bits: Twins = twins_of(k => if k < 8 or k >= 24 { u8(1) << (k % 8) } e
 // code is zero, that's its own place instead.
 pub inline fn unstuff(row: Twins, entry: Twins) -> (Row, Twins) {
   spec first = Int(entry[0]) - first_place
-  proved require are_twins(row) and every k in 0..2 * size { entry[k] == entry[0] }
-  claim if first >= 0 {
+  spec is_entry = first >= 0 and every k in 0..2 * size { entry[k] == entry[0] }
+  spec applies = are_twins(row) and is_entry
+  claim if applies {
     every k in 0..2 * size { result.1[k] == place_of(code_from(row, first, size)) }
   }
 
-  claim if first >= 0 and code_from(row, first, size) >= size {
+  claim if applies and code_from(row, first, size) >= size {
     every k in 0..size { result.0[k] == unstuffed_byte(row, first, k) }
   }
 
   // Each lane is taken to be a code, and knows where some number of hops from it lead, and which
   // lanes they leave from. Each pass doubles that number, from 1 to 16.
   var targets = advanced(places, row), visited = own_bits
-  proof first_hop(row, targets)
+  proof if applies { first_hop(row, targets) }
   spec var span = 1
   for _pass in 0..4 {
-    invariant span == 1 << _pass and have_hopped(row, span, targets, visited)
+    invariant span == 1 << _pass and if applies { have_hopped(row, span, targets, visited) }
 
     spec (old_targets, old_visited) = (targets, visited)
     more = shuffled(visited, targets)
     for k in 0..2 * size { visited[k] |= more[k] }
     targets = followed(targets, targets)
-    proof hops_double(row, span, old_targets, old_visited, targets, visited)
+    proof if applies {
+      hops_double(row, span, old_targets, old_visited, targets, visited)
+    }
+
     spec span *= 2
   }
 
   prove every k in 0..2 * size {
-    if first >= 0 {
+    if applies {
       max(looked_up(targets, k, entry[0]), entry[0]) == place_of(code_from(row, first, size))
     }
   } by {
@@ -213,7 +217,7 @@ pub inline fn unstuff(row: Twins, entry: Twins) -> (Row, Twins) {
   var codes = shuffled(visited, entry), unstuffed = [u8(0); size]
   for k in 0..2 * size { codes[k] &= own_bits[k] }
   prove every k in 0..size {
-    if first >= 0 and code_from(row, first, size) >= size {
+    if applies and code_from(row, first, size) >= size {
       (codes[k] | codes[k + size] != 0) == (code_from(row, first, k) == k)
     }
   } by {
