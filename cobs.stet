@@ -89,7 +89,6 @@ pub inline fn stuff_medium(edit buffer: [u8], size: Size) {
       has_bit(zeros, k) == (k < min(16 * i, size) and bytes[k] == 0)
     }
 
-    proof bits_are_added(zeros, rows.zeros(loaded[i]), starts[i])
     rows.store(edit buffer, 1 + starts[i], loaded[i])
     zeros |= u64(rows.zeros(loaded[i])) << starts[i]
   }
@@ -109,7 +108,6 @@ pub inline fn stuff_medium(edit buffer: [u8], size: Size) {
     code_at = close_block(edit buffer[..size + 1], code_at, edit zeros)
   }
 
-  prove next_zero(bytes, code_at) == size
   buffer[code_at] = u8(buffer.size - code_at)
 }
 
@@ -168,14 +166,12 @@ simd fn stuff_long(edit buffer: [u8], size: Size) -> Size {
     // Text may have no zeros at all, so a search comes first.
     room = code_at + 1 + full_run - to
     run = buffer[from..min(end, from + room)].find_or_end(0)
-    prove every i in from..end { buffer[i] == bytes[i - shift] }
     prove from + run - shift == min(next_zero(bytes, start), start + full_run)
     if to < from { buffer.copy_items(from, to, run) }
     from += run
     to += run
     buffer[code_at] = u8(to - code_at)
     prove every i in 0..to { buffer[i] == wire.stuffed(bytes)[i] }
-    prove is_unread(buffer, bytes, from - shift, shift)
     if from == end { return to }
 
     code_at = to
@@ -188,7 +184,6 @@ simd fn stuff_long(edit buffer: [u8], size: Size) -> Size {
     if end - from < rows.size { continue }
     while to + rows.size - code_at <= full_run {
       invariant is_stuffed_up_to(buffer, bytes, from - shift, to, code_at)
-      invariant is_unread(buffer, bytes, from - shift, shift)
       invariant follows_zero(bytes, from - shift, to, code_at)
       invariant end - from >= rows.size or are_in_step(bytes, from - shift, to, rows.size)
 
@@ -236,8 +231,6 @@ inline fn put_row(edit buffer: [u8], to: Size, row: Row, overlap: Size, code_at:
   prove zeros.trailing_zeros() == next_zero(row, overlap)
   prove every k in 0..rows.size + 1 {
     rows.farthest_zero(row, rows.countdown, k) == rows.size - next_zero(row, k)
-  } by {
-    farthest_is_next(row, k)
   }
 
   rows.store(edit buffer, to, rows.stuff(row, rows.countdown).0)
@@ -284,13 +277,12 @@ inline fn unstuff_by_hops(edit buffer: [u8]) -> Bool {
   // are.
   var at = Int(replace(edit buffer[0], 0))
   for _ in 0..2 {
-    invariant has_hopped_to(buffer, input, at)
-
     proof hop_is_made(buffer, input, at)
     at += replace(edit buffer[if at < buffer.size { at } else { 0 }], 0)
   }
 
   while at < buffer.size {
+    // The codes lead to `at`, and those before it have become zeros.
     invariant has_hopped_to(buffer, input, at)
 
     proof hop_is_made(buffer, input, at)
@@ -316,9 +308,7 @@ inline fn unstuff_long(edit buffer: [u8]) -> Size? {
 
   spec input = buffer[..]
   var code = try buffer.first(), from = 1, to = 1
-  proof hops.code_opens_block(input, 0)
   loop {
-    invariant 1 <= to <= from <= buffer.size
     invariant if code == 0 {
       wire.unstuffed(input) is none
     } else {
@@ -357,7 +347,6 @@ inline fn unstuff_long(edit buffer: [u8]) -> Size? {
     prove buffer[1..to] == done + block
     if from == buffer.size { return to - 1 }
 
-    proof hops.code_opens_block(input, from)
     code = buffer[from]
     from += 1
     if run < full_run {
@@ -365,7 +354,6 @@ inline fn unstuff_long(edit buffer: [u8]) -> Size? {
       to += 1
     }
 
-    prove buffer[1..to] == done + if run == full_run { block } else { block + [0] }
     prove wire.unstuffed(input) == joined(buffer[1..to], wire.unstuffed(input[from - 1..]))
   }
 }

@@ -77,14 +77,11 @@ simd fn encode_any(edit buffer: [u8], message_size: Size) -> Size {
     cobs.stuff_medium(edit buffer[..buffer.size - 1], message_size)
     buffer.store_le32(1 + message_size, sum)
     buffer[buffer.size - 1] = delimiter
-    prove blocks.starts_stuffed(buffer, message, 4)
-    prove buffer[1 + message_size..5 + message_size] == wire.checksum_bytes(message)
     proof blocks.frame_with_plain_checksum(buffer, message)
     return buffer.size
   }
 
   buffer.store_le32(message_size, sum)
-  prove buffer[..message_size + 4] == message + wire.checksum_bytes(message)
   stuffed_size = cobs.stuff(edit buffer[..buffer.size - 1], message_size + checksum.size)
   buffer[stuffed_size] = delimiter
   stuffed_size + 1
@@ -197,6 +194,8 @@ simd fn Decoder.feed_from(edit self, fragment: [u8], from: Size, deliver: fn([u8
   loop {
     invariant at < fragment.size or @filled == 0
     invariant at == from or @filled == 0
+
+    // All of the fragment before `at` has been dealt with.
     invariant at <= fragment.size and if was_faithful { @has_heard(@heard + fragment[..at]) }
     decreases fragment.size - at
 
@@ -236,8 +235,6 @@ inline fn Decoder.store_by_bytes(edit self, fragment: [u8], from: Size) -> Size 
 
   var at = from
   while at < fragment.size and fragment[at] != delimiter {
-    invariant @has_stored(old self, fragment, from, at) and @has_kept(old self, fragment, from, at)
-
     @buffer[window + @filled] = fragment[at]
     @filled = min(@filled + 1, @too_long_size())
     at += 1
@@ -258,9 +255,10 @@ inline fn Decoder.store_by_steps(edit self, fragment: [u8], from: Size, step: Si
 
   var at = from, filled = @filled
   loop {
-    // Every byte so far belongs to the frame, and is counted until the frame is too long.
+    // Every byte so far belongs to the frame.
     invariant from <= at <= fragment.size and every i in from..at { fragment[i] != delimiter }
-    invariant filled == min(@filled + at - from, @too_long_size())
+
+    // The buffer has those bytes after the ones that it had, until the frame is too long.
     invariant if is_start and filled < @too_long_size() {
       is_appended(@buffer, old @buffer, @filled, fragment, from, at)
     }
@@ -272,9 +270,6 @@ inline fn Decoder.store_by_steps(edit self, fragment: [u8], from: Size, step: Si
     first = min(at, fragment.size - step)
     to = window + filled - (at - first)
     @buffer[to..to + step].copy_from(fragment[first..first + step])
-    prove if is_start and filled < @too_long_size() {
-      is_appended(@buffer, old @buffer, @filled, fragment, from, first + step)
-    }
 
     run = run_in_step(fragment, first, step, at - first)
     if run < step {
@@ -366,14 +361,13 @@ inline fn Decoder.pass_short_frames(
   // frame's end doesn't wait for a load whose address depends on the one before.
   var at = from, delimiters = delimiters_from(fragment, at)
   loop {
+    // The mask has every delimiter in the window from `at`, and nothing else.
     invariant at <= fragment.size and marks_delimiters(delimiters, fragment, at)
-    invariant if was_faithful { @has_heard(@heard + fragment[..at]) }
     decreases fragment.size - at
 
     // No bit is set beyond the fragment. Testing that here is cheaper than guarding each use below.
     size = masks.first_set_bit(delimiters)
     if not @is_short(size) or at + size >= fragment.size { return at }
-    prove fragment[at + size] == 0 and every i in at..at + size { fragment[i] != 0 }
     next_delimiters = delimiters_from(fragment, at + window)
     proof marks_move_on(delimiters, next_delimiters, fragment, at, size + 1)
     delimiters = (delimiters | (next_delimiters << window)) >> (size + 1)
@@ -396,7 +390,6 @@ inline fn delimiters_from(fragment: [u8], at: Size) -> u64 {
   claim marks_delimiters(result, fragment, at)
 
   first = min(at, fragment.size - window)
-  proof bits_move_down(delimiters_in_window(fragment, first), at - first)
   delimiters_in_window(fragment, first) >> (at - first)
 }
 
@@ -447,7 +440,6 @@ inline fn Decoder.end_short_frame(
       @counts.delivered += 1
       rows.store(edit @buffer, 0, row)
       start = rows.size - short.message_size(frame_size)
-      prove @buffer[start..rows.size] == row[start..]
       hand_over(@buffer[start..rows.size], deliver, edit @messages)
     }
     :malformed => @counts.malformed += 1
@@ -511,12 +503,6 @@ inline fn open(edit frame: [u8], max_message_size: Size) -> Opened {
   checked_size = cobs.unstuff(edit frame) else return :malformed
   size = Size.of(checked_size - checksum.size) else return :malformed
   if size > max_message_size { return :too_long }
-  proof if frame.size <= wire.max_frame_size(max_message_size) {
-    sum = frame.load_le32(1 + size)
-    prove wire.bytes_of(sum) == frame[1 + size..5 + size]
-    prove frame[1..1 + checked_size] == frame[1..1 + size] + wire.bytes_of(sum)
-    laws.verdict_follows_checksum(old frame, frame[1..1 + size], sum, max_message_size)
-  }
 
   if frame.load_le32(1 + size) != checksum.of(frame[1..1 + size]) { return :bad_checksum }
   :message(size)

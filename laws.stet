@@ -29,8 +29,6 @@ pub proof fn unstuffing_undoes_stuffing(bytes: [u8]) {
   if size < bytes.size {
     rest = bytes[if size == 254 { size } else { size + 1 }..]
     unstuffing_undoes_stuffing(rest)
-    prove stuffed(bytes)[size + 1..] == stuffed(rest)
-    prove stuffed(bytes)[1..size + 1] == bytes[..size]
   }
 }
 
@@ -43,9 +41,6 @@ pub proof fn frame_is_accepted(message: [u8], limit: Int) {
   bytes = message + wire.checksum_bytes(message)
   frame_has_one_zero(message)
   unstuffing_undoes_stuffing(bytes)
-  prove frame(message)[..frame(message).size - 1] == stuffed(bytes)
-  prove bytes[..bytes.size - 4] == message
-  prove verdict(stuffed(bytes), limit) == :message(message)
 }
 
 // All that the earlier part of a stream passes on to the later is its unfinished frame.
@@ -56,12 +51,7 @@ pub proof fn stream_splits(earlier: [u8], later: [u8], limit: Int) {
   claim unfinished(earlier + later) == unfinished(unfinished(earlier) + later)
 
   end = earlier.find_or_end(0)
-  if end < earlier.size {
-    stream_splits(earlier[end + 1..], later, limit)
-    prove (earlier + later).find_or_end(0) == end
-    prove (earlier + later)[end + 1..] == earlier[end + 1..] + later
-    prove (earlier + later)[..end] == earlier[..end]
-  }
+  if end < earlier.size { stream_splits(earlier[end + 1..], later, limit) }
 }
 
 pub proof fn unfinished_has_no_zero(stream: [u8]) {
@@ -73,10 +63,6 @@ pub proof fn run_is_kept(stream: [u8], run: [u8], limit: Int) {
   require every byte in run { byte != 0 }
   claim verdicts(stream + run, limit) == verdicts(stream, limit)
   claim unfinished(stream + run) == unfinished(stream) + run
-
-  stream_splits(stream, run, limit)
-  unfinished_has_no_zero(stream)
-  prove (unfinished(stream) + run).find_or_end(0) == unfinished(stream).size + run.size
 }
 
 // A delimiter gives the unfinished frame one verdict, and leaves nothing of it.
@@ -85,11 +71,6 @@ pub proof fn delimiter_ends_frame(stream: [u8], limit: Int) {
   claim verdicts(stream + [0], limit)
     == verdicts(stream, limit) + if last.size == 0 { [] } else { [verdict(last, limit)] }
   claim unfinished(stream + [0]) == []
-
-  stream_splits(stream, [0], limit)
-  unfinished_has_no_zero(stream)
-  prove (last + [0]).find_or_end(0) == last.size
-  prove (last + [0])[..last.size] == last
 }
 
 // Whatever came before a delimiter has no effect on what comes after it.
@@ -128,7 +109,6 @@ pub proof fn clean_line_loses_nothing(sent: [List<u8>], limit: Int) {
     frame_is_accepted(sent[0], limit)
     stream_splits(frame(sent[0]), rest, limit)
     prove stream == frame(sent[0]) + rest
-    prove verdicts(stream, limit) == [:message(sent[0])] + verdicts(rest, limit)
   }
 }
 
@@ -143,10 +123,6 @@ pub proof fn only_whole_frames_pass(blocks: [u8], limit: Int) {
   }
 
   stuffing_undoes_unstuffing(blocks)
-  if unstuffed(blocks) is some(bytes) and verdict(blocks, limit) is :message(message) {
-    prove bytes == message + wire.checksum_bytes(message)
-    prove frame(message)[..frame(message).size - 1] == stuffed(bytes)
-  }
 }
 
 proof fn stuffing_undoes_unstuffing(blocks: [u8]) {
@@ -158,14 +134,7 @@ proof fn stuffing_undoes_unstuffing(blocks: [u8]) {
 
   if unstuffed(blocks) is some(bytes) {
     code = Int(blocks[0])
-    prove bytes[..code - 1] == blocks[1..code]
-    prove wire.run(bytes) == code - 1
-    prove blocks[..code] == [u8(code)] + bytes[..code - 1]
-    if code < blocks.size {
-      stuffing_undoes_unstuffing(blocks[code..])
-      prove unstuffed(blocks[code..]) == some(bytes[if code == 255 { 254 } else { code }..])
-      prove blocks == blocks[..code] + blocks[code..]
-    }
+    if code < blocks.size { stuffing_undoes_unstuffing(blocks[code..]) }
   }
 }
 
@@ -178,18 +147,8 @@ pub proof fn wrong_byte_is_caught(message: [u8], at: Int, byte: u8, blocks: [u8]
 
   claim verdict(blocks, limit) is :bad_checksum | :too_long
 
-  arrived = sent.with_item_at(at, byte)
   if at < message.size {
-    changed = message.with_item_at(at, byte)
     crc.crc32c_shows_change(0, "kiln".bytes + message, 4 + at, byte)
-    prove "kiln".bytes + changed == ("kiln".bytes + message).with_item_at(4 + at, byte)
-    prove wire.checksum(changed) != wire.checksum(message)
-    prove wire.checksum_bytes(changed) != wire.checksum_bytes(message)
-    prove arrived[..message.size] == changed
-    prove arrived[message.size..] == wire.checksum_bytes(message)
-  } else {
-    prove arrived[..message.size] == message
-    prove arrived[message.size..][at - message.size] == byte
   }
 }
 
@@ -200,14 +159,11 @@ pub proof fn each_frame_counts_once(stream: [u8], limit: Int) {
 
   if stream.size > 0 {
     before = stream[..stream.size - 1]
-    last = stream[stream.size - 1]
-    prove stream == before + [last]
     each_frame_counts_once(before, limit)
-    if last == 0 { delimiter_ends_frame(before, limit) } else { run_is_kept(before, [last], limit) }
-    unfinished_is_last_run(before)
   }
 }
 
+// How many delimiters follow a byte that isn't one.
 pub spec fn frame_count(stream: [u8]) -> Int {
   decreases stream.size
 
@@ -216,10 +172,7 @@ pub spec fn frame_count(stream: [u8]) -> Int {
   frame_count(stream[..stream.size - 1]) + if ends_frame { 1 } else { 0 }
 }
 
-proof fn unfinished_is_last_run(stream: [u8]) {
-  claim (unfinished(stream).size > 0) == (stream.size > 0 and stream[stream.size - 1] != 0)
-}
-
+// Once a frame is whole blocks and within the limit, its checksum decides.
 pub proof fn verdict_follows_checksum(blocks: [u8], message: [u8], sum: u32, limit: Int) {
   require blocks.size <= wire.max_frame_size(limit), message.size <= limit
   require unstuffed(blocks) == some(message + wire.bytes_of(sum))
@@ -228,7 +181,6 @@ pub proof fn verdict_follows_checksum(blocks: [u8], message: [u8], sum: u32, lim
 
   bytes = message + wire.bytes_of(sum)
   prove bytes[..message.size] == message and bytes[message.size..] == wire.bytes_of(sum)
-  prove (wire.bytes_of(sum) == wire.checksum_bytes(message)) == (sum == wire.checksum(message))
 }
 
 pub proof fn unstuffing_shrinks(blocks: [u8]) {

@@ -27,7 +27,6 @@ pub fn receive(stream: [u8], fragment_sizes: [Size], limit: Size) -> Decoder {
   var decoder = Decoder.new(limit), at: Size = 0
   for size in fragment_sizes {
     invariant at <= stream.size and decoder.heard == stream[..at]
-    invariant decoder.is_faithful() and decoder.limit() == limit
 
     end = min(at + size, stream.size)
     decoder.feed(stream[at..end], _ => {})
@@ -86,7 +85,6 @@ pub fn send_amid_noise(
   stream.push(framer.delimiter)
   stream.extend(encoded(message))
   stream.extend(after)
-  prove stream == before + [0] + (wire.frame(message) + after)
   proof laws.intact_frame_gets_through(before, message, after, limit)
   receive(stream, fragment_sizes, limit)
 }

@@ -82,7 +82,6 @@ pub inline fn stuff(row: Row, distances_to_end: Row) -> (Row, u8) {
   // zeros.
   ahead = max_with_later(max_with_later(max_with_later(max_with_later(own, 1), 2), 4), 8)
   prove every k in 0..size { is_max_from(own, k, 16, ahead[k]) }
-  prove every k in 0..size { ahead[k] == farthest_zero(row, distances_to_end, k) }
   for k in 0..size {
     stuffed[k] |= ahead[k] -% (if k + 1 < size { ahead[k + 1] } else { 0 })
   }

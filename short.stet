@@ -28,7 +28,6 @@ pub inline fn encode(edit frame: [u8]) -> Bool {
   first = frame.load_le64(0)
   last = frame.load_le64(size - 8)
   proof word_has_bytes(frame, 0)
-  proof word_has_bytes(frame, size - 8)
   padded = rows.of_words(checksum.padded(first, max_size - size), last)
   prove every k in 0..16 {
     padded[k] == if k < 16 - size { 0 } else { message[k - (16 - size)] }
@@ -41,14 +40,12 @@ pub inline fn encode(edit frame: [u8]) -> Bool {
   // The lanes of `first` that overlap `last` get wrong codes, so `last` has to be stored after it.
   words = rows.of_words(first, last)
   (stuffed, farthest) = rows.stuff(words, distances_to_end[size - min_size])
-  prove every k in 0..16 { words[k] == message[index_of_lane(size, k)] }
   proof farthest_zeros(message, words, distances_to_end[size - min_size])
   frame[0] = u8(size + 1 + checksum.size) -% farthest
   frame.store_le64(1, stuffed.load_le64(0))
   frame.store_le64(1 + size - 8, stuffed.load_le64(8))
   frame.store_le32(1 + size, sum)
   frame[frame.size - 1] = 0
-  prove every i in 0..size { frame[1 + i] == stuffed[lane_of_index(size, i)] }
   prove starts_stuffed(frame, message, 4)
   prove frame[1 + size..5 + size] == wire.checksum_bytes(message)
   proof blocks.frame_with_plain_checksum(frame, message)
@@ -92,21 +89,17 @@ pub inline fn open(frame: [u8]) -> Opened {
   aligned = rows.shuffled(words, layout.sources)
   proof word_has_bytes(frame, 1)
   proof word_has_bytes(frame, 1 + size - 8)
-  prove every k in 0..32 { words[k] == frame[1 + index_of_lane(size, k % 16)] }
   proof message_is_aligned(frame, words, aligned)
-  prove every k in 0..32 { entry[k] == rows.place_of(15 - size + frame[0]) }
   (message, exit) = rows.unstuff(aligned, entry)
 
   var sum = frame.load_le32(1 + size)
   spec first_code_at = Int(exit[0]) - rows.end_place
-  proof checksum_has_bytes(frame, 1 + size)
   proof if frame[0] != 0 { frame_is_opened(frame, aligned, message, first_code_at) }
   if exit[0] != rows.end_place + checksum.size {
     sum = unstuffed_checksum(sum, Int(exit[0]) - rows.end_place) else return :malformed
   }
 
   proof if frame[0] != 0 {
-    prove wire.unstuffed(frame) == some(message[max_size - size..] + wire.bytes_of(sum))
     laws.verdict_follows_checksum(frame, message[max_size - size..], sum, max_size)
   }
 
@@ -136,8 +129,6 @@ inline fn unstuffed_checksum(stuffed: u32, first_code_at: Int) -> u32? {
     proof code_is_cleared(sum, at)
     prove every limit in at..5 {
       code_from(bytes, first_code_at, limit) == code_from(bytes, at, limit)
-    } by {
-      hops.add_up(bytes, first_code_at, at, limit)
     }
 
     prove every limit in at + 1..min(at + bytes[at], 4) + 1 {

@@ -22,8 +22,6 @@ pub spec fn stuffed_byte(bytes: [u8], at: Int) -> Int {
 pub proof fn zeros_of_rest(bytes: [u8], from: Int, at: Int) {
   require 0 <= from <= at <= bytes.size
   claim next_zero(bytes[from..], at - from) == next_zero(bytes, at) - from
-
-  prove next_zero(bytes[from..], at - from) <= next_zero(bytes, at) - from
 }
 
 // Until a block could be full, each byte just moves up by one.
@@ -34,13 +32,9 @@ pub proof fn stuffed_at(bytes: [u8], at: Int) {
   claim if at >= 0 and bytes[at] == 0 { stuffed(bytes)[at + 1..] == stuffed(bytes[at + 1..]) }
 
   first = bytes.find_or_end(0)
-  prove first == next_zero(bytes, 0)
   if at >= first {
     rest = bytes[first + 1..]
     stuffed_at(rest, at - first - 1)
-    zeros_of_rest(bytes, first + 1, at + 1)
-    prove stuffed(bytes)[first + 1..] == stuffed(rest)
-    prove rest[at - first..] == bytes[at + 1..]
   }
 }
 
@@ -67,9 +61,6 @@ pub proof fn stuffed_with_tail(out: [u8], bytes: [u8], tail: [u8]) {
   all = bytes + tail
   whole = out[..bytes.size + 1] + tail
   laws.stuffing_removes_zeros(all)
-  prove every from in 0..bytes.size + 1 {
-    next_zero(all, from) - from + 1 == code_for(bytes, from, tail.size)
-  }
 
   prove every i in 0..all.size + 1 { whole[i] == stuffed(all)[i] } by { stuffed_at(all, i - 1) }
 }
@@ -85,5 +76,4 @@ pub proof fn frame_with_plain_checksum(out: [u8], message: [u8]) {
   claim out == wire.frame(message)
 
   stuffed_with_tail(out, message, sum)
-  prove out == out[..message.size + 1] + sum + [0]
 }

@@ -71,8 +71,6 @@ proof fn run_is_heard(
 
   run = fragment[from..end]
   laws.run_is_kept(heard + fragment[..from], run, before.max_message_size)
-  prove heard + fragment[..end] == heard + fragment[..from] + run
-  prove after.filled == after.too_long_size() or after.stored() == before.stored() + run
 }
 
 spec fn Decoder.has_limit_of(self, other: Decoder) -> Bool {
@@ -120,10 +118,6 @@ proof fn short_frame_is_heard(
   short_verdict_holds(opened, frame, limit)
   laws.run_is_kept(stream, frame, limit)
   laws.delimiter_ends_frame(stream + frame, limit)
-  prove wire.unfinished(stream + frame) == frame
-  prove heard + fragment[..at + size + 1] == stream + frame + [0]
-  prove wire.verdicts(stream + frame + [0], limit)
-    == wire.verdicts(stream, limit) + [short_verdict(opened, size)]
 }
 
 // Each bit is for a delimiter, and none is left out in the window from `at`.
@@ -145,9 +139,6 @@ proof fn marks_move_on(mask: u64, next: u64, fragment: [u8], at: Int, count: Int
   claim marks_delimiters((mask | u64(next << window)) >> count, fragment, at + count)
 
   both = mask | u64(next << window)
-  prove every k in 0..64 {
-    has_bit(both, k) == (has_bit(mask, k) or has_bit(next, k - window))
-  } by bits
 
   bits_move_down(both, count)
 }

@@ -56,12 +56,6 @@ pub proof fn code_opens_block(blocks: [u8], at: Int) {
   require 0 <= at < blocks.size
   claim unstuffed(blocks[at..])
     == if blocks[at] == 0 { none } else { unstuffed_from(blocks, at + 1, blocks[at] - 1) }
-
-  code = Int(blocks[at])
-  if 0 < code <= blocks.size - at {
-    prove blocks[at..][code..] == blocks[at + code..]
-      and blocks[at..][1..code] == blocks[at + 1..at + code]
-  }
 }
 
 pub proof fn joins_add_up(first: [u8], second: [u8], rest: List<u8>?) {
@@ -81,20 +75,8 @@ pub proof fn unstuffed_in_place(blocks: [u8], from: Int, run: Int, out: [u8]) {
 
   if out.size > 0 {
     next_run = if run == 0 { blocks[from] - 1 } else { run - 1 }
-    prove every k in 0..out.size - 1 {
-      out[1..][k] == unstuffed_byte(blocks, from + 1 + next_run, from + 1 + k)
-    }
 
     unstuffed_in_place(blocks, from + 1, next_run, out[1..])
-    code_opens_block(blocks, from)
-    if run > 0 and from + run <= blocks.size {
-      prove blocks[from..from + run] == [out[0]] + blocks[from + 1..from + run]
-    }
-
-    prove unstuffed_from(blocks, from, run)
-      == joined([out[0]], unstuffed_from(blocks, from + 1, next_run))
-    prove out == [out[0]] + out[1..]
-    joins_add_up([out[0]], out[1..], unstuffed_from(blocks, end, next - end))
   }
 }
 
@@ -104,7 +86,6 @@ pub proof fn whole_blocks_end_exactly(blocks: [u8], at: Int) {
   require 0 <= at < blocks.size
   claim (unstuffed(blocks[at..]) is not none) == (code_from(blocks, at, blocks.size) == blocks.size)
 
-  code_opens_block(blocks, at)
   if 0 < blocks[at] < blocks.size - at { whole_blocks_end_exactly(blocks, at + blocks[at]) }
 }
 
@@ -115,6 +96,5 @@ pub proof fn short_blocks_unstuff(blocks: [u8], out: [u8]) {
   require every k in 0..out.size { out[k] == unstuffed_byte(blocks, 0, 1 + k) }
   claim unstuffed(blocks) == some(out)
 
-  code_opens_block(blocks, 0)
   unstuffed_in_place(blocks, 1, blocks[0] - 1, out)
 }

@@ -46,20 +46,7 @@ proof fn first_hop(row: Twins, targets: Twins) {
     has_hopped(row, k % size, 8 * (k / size), 1, targets[k], own_bits[k])
   } by {
     prove places[k] == first_place + k % size
-    own_bit(k, 0)
-    prove row[k] == row[k % size]
   }
-}
-
-proof fn own_bit(k: Int, bits: u8) {
-  require 0 <= k < 2 * size
-  claim every bit in 0..8 {
-    has_bit(own_bits[k], bit) == (8 * (k / size) + bit == k % size)
-  } by {
-    cases k
-  }
-
-  claim (bits & own_bits[k] != 0) == ((k < 8 or k >= 24) and has_bit(bits, k % 8)) by { cases k }
 }
 
 proof fn hops_join(
@@ -83,10 +70,6 @@ proof fn hops_join(
     code_from(row, reached, limit) == code_from(row, lane, limit)
   } by {
     hops.add_up(row, lane, reached, limit)
-  }
-
-  prove every bit in 0..8 {
-    has_bit(visited | more, bit) == (has_bit(visited, bit) or has_bit(more, bit))
   }
 }
 
@@ -119,11 +102,8 @@ proof fn hops_double(
   prove every k in 0..2 * size {
     has_hopped(row, k % size, 8 * (k / size), 2 * span, next_targets[k], next_visited[k])
   } by {
-    prove has_hopped(row, k % size, 8 * (k / size), span, targets[k], visited[k])
     if targets[k] < end_place {
       other = size * (k / size) + Int(targets[k]) % size
-      prove other % size == targets[k] - first_place and other / size == k / size
-      prove has_hopped(row, other % size, 8 * (other / size), span, targets[other], visited[other])
       hops_join(
         row,
         k % size,
@@ -150,12 +130,8 @@ proof fn hops_are_done(row: Twins, targets: Twins, visited: Twins, entry: u8, k:
       == ((k < 8 or k >= 24) and code_from(row, first, k % size) == k % size)
   }
 
-  own_bit(k, looked_up(visited, k, entry))
   if entry < end_place {
     other = size * (k / size) + first
-    prove other % size == first and other / size == k / size and Int(entry) % size == first
-    prove has_hopped(row, first, 8 * (k / size), size, targets[other], visited[other])
     hops.add_up(row, first, min(targets[other] - first_place, size), size)
-    prove if k < 8 or k >= 24 { 8 * (k / size) + k % 8 == k % size }
   }
 }

@@ -31,7 +31,6 @@ proof fn farthest_zeros(message: [u8], words: Row, distances: Row) {
     }
   }
 
-  prove every k in 0..16 { distances[k] == 4 + size - index_of_lane(size, k) } by { cases size }
   farthest_zero_from(message, words, distances, 0, 0)
   prove every i in 0..size {
     if message[i] == 0 {
@@ -40,7 +39,6 @@ proof fn farthest_zeros(message: [u8], words: Row, distances: Row) {
         == code_for(message, i + 1, 4)
     }
   } by {
-    farthest_zero_from(message, words, distances, lane_of_index(size, i), i)
     farthest_zero_from(message, words, distances, lane_of_index(size, i) + 1, i + 1)
   }
 }
@@ -56,14 +54,6 @@ proof fn farthest_zero_from(message: [u8], words: Row, distances: Row, lane: Int
   }
 
   claim rows.farthest_zero(words, distances, lane) == size + 5 - from - code_for(message, from, 4)
-
-  zero = next_zero(message, from)
-  prove zero == size or words[lane_of_index(size, zero)] == 0
-}
-
-proof fn checksum_has_bytes(bytes: [u8], at: Int) {
-  require 0 <= at, at + 4 <= bytes.size
-  claim wire.bytes_of(bytes.load_le32(at)) == bytes[at..at + 4]
 }
 
 proof fn code_is_cleared(sum: u32, at: Int) {
@@ -114,16 +104,12 @@ proof fn message_is_aligned(frame: [u8], words: Twins, aligned: Twins) {
   claim rows.are_twins(aligned) and is_aligned(aligned, frame)
   claim every k in 0..32 {
     layouts[size - min_size].first_code_place[k] == rows.first_place + 15 - size
-  } by {
-    cases size
   }
 
   padding = 16 - size
   prove every k in 0..32 {
     Int(layouts[size - min_size].sources[k])
       == if k % 16 < padding { 128 } else if k % 16 < 8 { k % 16 - padding } else { k % 16 }
-  } by {
-    cases size
   }
 
   prove every k in 0..32 {
@@ -160,7 +146,6 @@ proof fn frame_is_opened(frame: [u8], aligned: Twins, message: Row, next: Int) {
     }
   }
 
-  prove end + next == min(code_from(frame, 0, end), end + 127)
   if 0 <= next < 127 {
     prove every k in 0..5 {
       code_from(tail, next, k) + end == code_from(frame, 0, end + k)
@@ -170,16 +155,8 @@ proof fn frame_is_opened(frame: [u8], aligned: Twins, message: Row, next: Int) {
     }
   }
 
-  prove ends_exactly(tail, next) == (code_from(frame, 0, frame.size) == frame.size)
   if ends_exactly(tail, next) {
     out = message[padding..] + unstuffed_four(tail, next)
-    prove every k in 0..end - 1 { out[k] == unstuffed_byte(frame, 0, 1 + k) } by {
-      prove out[k] == unstuffed_byte(aligned, first, k + padding)
-    }
-
-    prove every k in end - 1..out.size { out[k] == unstuffed_byte(frame, 0, 1 + k) } by {
-      prove out[k] == unstuffed_byte(tail, next, k + 1 - end)
-    }
 
     hops.short_blocks_unstuff(frame, out)
   }

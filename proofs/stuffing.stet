@@ -15,13 +15,6 @@ spec fn is_closed_up_to(buffer: [u8], bytes: [u8], code_at: Int, zeros: u64) -> 
     }
 }
 
-proof fn bits_are_added(mask: u64, bits: u16, at: Int) {
-  require 0 <= at <= 48
-  claim every k in 0..64 {
-    has_bit(mask | (u64(bits) << at), k) == (has_bit(mask, k) or has_bit(bits, k - at))
-  } by bits
-}
-
 // bytes[..read] have been stuffed into buffer[..to], apart from the open block's code.
 spec fn is_stuffed_up_to(buffer: [u8], bytes: [u8], read: Int, to: Int, code_at: Int) -> Bool {
   whole = wire.stuffed(bytes)
@@ -55,9 +48,6 @@ proof fn stuffed_from(bytes: [u8], start: Int, code_at: Int, at: Int) {
   claim if bytes[at] == 0 { whole[to..] == wire.stuffed(bytes[at + 1..]) }
 
   blocks.stuffed_at(bytes[start..], at - start)
-  blocks.zeros_of_rest(bytes, start, at + 1)
-  prove bytes[start..][at - start + 1..] == bytes[at + 1..]
-  prove whole[code_at..][at - start + 1..] == whole[to..]
 }
 
 // The block at `start` is stuffed to `code_at`, and this is its code and what follows it.
@@ -74,15 +64,6 @@ proof fn block_from(bytes: [u8], start: Int, code_at: Int) {
   claim every i in code_at + 1..end { whole[i] == bytes[start + i - code_at - 1] }
   claim (end == whole.size) == (start + size == bytes.size)
   claim if start + size < bytes.size { whole[end..] == wire.stuffed(bytes[start + skip..]) }
-
-  rest = bytes[start..]
-  prove rest.find_or_end(0) == next_zero(bytes, start) - start
-  prove whole[code_at..end] == [u8(size + 1)] + rest[..size]
-  if size < rest.size {
-    laws.stuffing_removes_zeros(rest[skip..])
-    prove rest[skip..] == bytes[start + skip..]
-    prove whole[code_at..][size + 1..] == wire.stuffed(rest[skip..])
-  }
 }
 
 // What `put_row` does.
@@ -151,28 +132,18 @@ proof fn row_is_stuffed(
 
   whole = wire.stuffed(bytes)
   start = read - (to - code_at - 1)
-  block_from(bytes, start, code_at)
   prove every i in to + overlap..to + rows.size {
     i < whole.size and whole[i] == stuffed_byte(bytes, i + read - to)
   } by {
     stuffed_from(bytes, start, code_at, i + read - to)
   }
 
-  if overlap < rows.size { stuffed_from(bytes, start, code_at, read + rows.size - 1) }
-  prove are_in_step(bytes, read + rows.size, to + rows.size, rows.size)
   prove every k in 0..rows.size + 1 {
     next_zero(row, k) == min(next_zero(bytes, read + k) - read, rows.size)
   }
 
-  prove next_zero(bytes, start) == next_zero(bytes, read + overlap)
   if next_code_at != code_at {
     stuffed_from(bytes, start, code_at, next_code_at + read - to)
-  }
-
-  prove every i in to..to + rows.size {
-    i == code_at or i == next_code_at or after[i] == whole[i]
-  } by {
-    prove row[i - to] != 0 or next_zero(row, i - to + 1) < rows.size
   }
 }
 
@@ -190,11 +161,4 @@ proof fn ends_of_mask(all: u16, overlap: Int, mask: u16) {
   claim every k in 0..16 {
     if has_bit(mask, k) { mask.trailing_zeros() <= k <= 15 - mask.leading_zeros() }
   } by bits
-}
-
-proof fn farthest_is_next(row: Row, from: Int) {
-  require 0 <= from <= rows.size
-  claim rows.farthest_zero(row, rows.countdown, from) == rows.size - next_zero(row, from)
-
-  prove every k in 0..rows.size { rows.countdown[k] == rows.size - k }
 }

@@ -25,12 +25,6 @@ proof fn hop_is_made(buffer: [u8], input: [u8], at: Int) {
   } by {
     hops.add_up(input, 0, min(at, input.size), limit)
   }
-
-  if at < input.size {
-    prove every limit in at + 1..min(at + input[at], input.size) + 1 {
-      code_from(input, at, limit) == at + input[at]
-    }
-  }
 }
 
 // input[..from] has been unstuffed into buffer[1..to], the open block has `run` more bytes, and
@@ -73,6 +67,4 @@ proof fn row_is_unstuffed(
   }
 
   hops.unstuffed_in_place(input, from, run, row)
-  prove after[1..to + rows.size] == before[1..to] + row
-  hops.joins_add_up(before[1..to], row, unstuffed_from(input, from + rows.size, run_beyond))
 }
