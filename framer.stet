@@ -51,6 +51,7 @@ pub fn encode(edit buffer: [u8], message_size: Size) -> Size fails NoRoom {
   claim if succeeds { buffer[result - 1] == 0 and not buffer[..result - 1].has(0) }
   claim every i in max_frame_size(message_size)..buffer.size { buffer[i] == (old buffer)[i] }
   claim never allocates
+  claim never panics
   claim terminates
 
   proof if message_size <= buffer.size { laws.frame_has_one_zero(buffer[..message_size]) }
