@@ -51,16 +51,31 @@ A simulated kiln runs a glaze firing, over a lead that flips bits, loses bytes, 
 ## Speed
 bench/stream.stet sends 100 million kiln messages, nine in ten of them readings of 8 to 16 bytes, in fragments of 1 to 256 bytes. On one core of a busy 2 GHz Xeon, encoding takes 36 ns a message and decoding 49 ns, which includes the caller's writing and reading it. The whole program needs under 0.5 MB. bench/main.stet times other sizes.
 
-Messages of 8 to 16 bytes are the fastest, since each is stuffed or unstuffed in one vector, with no branch on its zeros. Time what `stet build` makes. A development build and JavaScript run vector code a lane at a time, and are many times slower.
+Messages of 8 to 16 bytes are the fastest, since each is stuffed or unstuffed in one vector, with no branch on its zeros. Time what `stet build` makes, or use `stet run --release`. A plain `stet run` and JavaScript run vector code a lane at a time, and are many times slower.
+
+Putting that code under `has_vectors()` wouldn't help `stet run` here, where the answer is true. And in a program that adds this package, it's false in all but a verified build, so most users would lose the vector code.
 
 ## How sure it is
-**Proved**
-- No message or stream makes `encode` or `feed` read out of range, overflow or loop forever, and neither allocates. That leaves out what your `deliver` does. A count would panic after 2^56 frames.
-- `encode` fails exactly when the buffer is smaller than `max_frame_size`, and then changes nothing. Otherwise the frame fits in that size and ends with a zero, and the bytes beyond that size are untouched.
-- The decoder's buffer never changes size. After a fragment that ends with a delimiter, the decoder is at the start of a frame with all of its room, whatever came before.
+wire.stet states the format, and what a receiver should make of any stream, in about 90 lines that share no code with the package. The code is proved to do just that on every path, whatever the size of the message or the fragment. laws.stet proves what follows from the format, and proved.stet joins the two, from `encode` through to the decoder. proofs/ has the lemmas.
 
-**Only tested,** mostly against the slow, plain versions in plain.tests. test/stream.sh also checks the built vector code's answers on 100 million messages.
-- A frame has the format above, with no zero before its end.
-- On a clean line, every message comes out as it went in, however the stream is chopped up.
-- Bad frames are dropped, and each is counted once.
-- The first intact frame after a delimiter gets through.
+**Proved**
+- `encode` writes exactly the frame above, which has no zero but its last byte and fits in `max_frame_size`. The bytes beyond that size are untouched. It fails exactly when the buffer is smaller, and then changes nothing.
+- What a decoder delivers and counts depends only on its limit and the stream, and not on how that's chopped up.
+- On a clean line, every message that's within the limit comes out as it went in, once and in order, and nothing is dropped.
+- The first intact frame after a delimiter gets through if its message is within the limit, whatever comes before it or after it, and wherever in a fragment that delimiter is.
+- A message is delivered only if it's within the limit, and the bytes since the last delimiter are exactly its frame, or that frame with an empty block at its end.
+- Each frame is counted once, when its delimiter arrives, and under the name that wire.stet gives it. An idle line isn't counted.
+- A frame that unstuffs to a message and its checksum with one byte wrong is always dropped.
+- No message or stream makes `encode` or `feed` panic or loop forever, neither allocates, and the decoder's buffer never changes size. A count would panic after 2^56 frames.
+
+**Where the proofs stop**
+- A proof can't see a call of `deliver`. "Delivered" above means passed to `hand_over` in framer.stet, which notes the message for the proofs and then calls `deliver`. That it does so, and that nothing else calls `deliver`, is only tested.
+- They leave out what your `deliver` does. `feed` is proved with the closures that this project passes it.
+- Other damage, including one wrong code byte, can turn a frame into another message's valid frame. How seldom that happens is neither proved nor tested.
+- They're about the source, and take the claims of Stet's own library as given, such as that `crc.crc32c` is CRC-32C.
+
+**Only tested**
+- That wire.stet is the usual COBS and CRC-32C. The code is compared with frames that were worked out by hand, and with the slow, plain versions in plain.tests.
+- That the built vector code gives the source's answers, on the processor that runs the tests. test/optimized.sh compares it with the plain versions at each message size up to 530, and on both sides of each limit where the path changes. test/stream.sh checks it on 100 million messages.
+- Messages of 16 MB, intact and damaged, in test/large.stet.
+- The numbers in a `NoRoom`, and the demo.
