@@ -56,7 +56,7 @@ Messages of 8 to 16 bytes are the fastest, since each is stuffed or unstuffed in
 Putting that code under `has_vectors()` wouldn't help `stet run` here, where the answer is true. And in a program that adds this package, it's false in all but a verified build, so most users would lose the vector code.
 
 ## How sure it is
-wire.stet states the format, and what a receiver should make of any stream, in about 90 lines that share no code with the package. The code is proved to do just that on every path, whatever the size of the message or the fragment. laws.stet proves what follows from the format, and proved.stet joins the two, from `encode` through to the decoder. proofs/ has the lemmas.
+wire.stet states the format, and what a receiver should make of any stream, in 80 lines that share no code with the package. The code is proved to do just that on every path, whatever the size of the message or the fragment. laws.stet proves what follows from the format, and proved.stet joins the two, from `encode` through to the decoder. proofs/ has the lemmas.
 
 **Proved**
 - `encode` writes exactly the frame above, which has no zero but its last byte and fits in `max_frame_size`. The bytes beyond that size are untouched. It fails exactly when the buffer is smaller, and then changes nothing.

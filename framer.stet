@@ -259,6 +259,9 @@ inline fn Decoder.store_by_steps(edit self, fragment: [u8], from: Size, step: Si
     // Every byte so far belongs to the frame.
     invariant from <= at <= fragment.size and every i in from..at { fragment[i] != delimiter }
 
+    // It's counted until the frame is too long.
+    invariant filled == min(@filled + at - from, @too_long_size())
+
     // The buffer has those bytes after the ones that it had, until the frame is too long.
     invariant if is_start and filled < @too_long_size() {
       is_appended(@buffer, old @buffer, @filled, fragment, from, at)
@@ -271,6 +274,11 @@ inline fn Decoder.store_by_steps(edit self, fragment: [u8], from: Size, step: Si
     first = min(at, fragment.size - step)
     to = window + filled - (at - first)
     @buffer[to..to + step].copy_from(fragment[first..first + step])
+
+    // The whole step is in place, whether or not a delimiter is in it.
+    prove if is_start and filled < @too_long_size() {
+      is_appended(@buffer, old @buffer, @filled, fragment, from, first + step)
+    }
 
     run = run_in_step(fragment, first, step, at - first)
     if run < step {
