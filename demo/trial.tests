@@ -12,6 +12,12 @@ test "a noisy lead loses no intact frame, and delivers nothing wrong" (percent: 
   expect report.wrong == 0 and report.missed == 0
 }
 
+// With this seed, the lead loses the end of the only frame.
+test "a last frame that's cut short is counted" {
+  var trial = Trial.new(1.0, 36)
+  expect trial.run_unwatched(1).counts.dropped() == 1
+}
+
 test "the audit notices a changed, repeated, late or missing message" {
   var audit = Audit {}
   for second in 0..3 {
