@@ -18,6 +18,15 @@ test "a last frame that's cut short is counted" {
   expect trial.run_unwatched(1).counts.dropped() == 1
 }
 
+test "a report covers all that arrived, however the stream ends" (message_count: u8, seed: Int) {
+  var trial = Trial.new(1.0, seed)
+  report = trial.run_unwatched(message_count)
+
+  // A delimiter would bring out anything that the decoder still held.
+  trial.decoder.feed([framer.delimiter], _ => {})
+  expect report.counts == trial.decoder.counts
+}
+
 test "the audit notices a changed, repeated, late or missing message" {
   var audit = Audit {}
   for second in 0..3 {
