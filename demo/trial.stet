@@ -32,6 +32,9 @@ pub fn Trial.run(edit self, message_count: u32, watch: fn([u8])) -> Report {
   }
 
   @lead.drain(fragment => take_in(fragment, edit @decoder, edit @audit, watch))
+
+  // The last frame may have lost its delimiter, and isn't counted until one arrives.
+  take_in([framer.delimiter], edit @decoder, edit @audit, watch)
   Report { counts: @decoder.counts, wrong: @audit.wrong, missed: @audit.awaited }
 }
 
