@@ -69,8 +69,7 @@ wire.stet states the format, and what a receiver should make of any stream, in 8
 - No message or stream makes `encode` or `feed` panic or loop forever, neither allocates, and the decoder's buffer never changes size. A count would panic after 2^56 frames.
 
 **Where the proofs stop**
-- A proof can't see a call of `deliver`. "Delivered" above means passed to `hand_over` in framer.stet, which notes the message for the proofs and then calls `deliver`. That it does so, and that nothing else calls `deliver`, is only tested.
-- They leave out what your `deliver` does. `feed` is proved with the closures that this project passes it.
+- They leave out what your `deliver` does. What's delivered is proved with one that keeps a copy of each message, and the last point above with one that does nothing.
 - Other damage, including one wrong code byte, can turn a frame into another message's valid frame. How seldom that happens is neither proved nor tested.
 - They're about the source, and take the claims of Stet's own library as given, such as that `crc.crc32c` is CRC-32C.
 

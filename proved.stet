@@ -1,5 +1,5 @@
 // This file is only here for its proofs, and the package's users can't import it.
-import ./framer { Decoder }
+import ./framer { Counts, Decoder }
 import ./laws
 import ./wire
 
@@ -15,8 +15,19 @@ pub fn feed_and_discard(edit decoder: Decoder, fragment: [u8]) {
   decoder.feed(fragment, _ => {})
 }
 
+// A real `deliver` is given just the messages in the decoder's record, which `feed`'s claims go by.
+fn feed_and_collect(edit decoder: Decoder, fragment: [u8], edit messages: List<List<u8>>) {
+  proved require messages == decoder.messages
+  claim messages == decoder.messages
+
+  decoder.feed(fragment, message => messages.push(copy message))
+}
+
+// What a user of a decoder can see. The messages are the ones that its `deliver` was called with.
+pub data Received { messages: List<List<u8>>, counts: Counts }
+
 // However a stream is chopped up, the decoder delivers and counts what wire.stet says.
-pub fn receive(stream: [u8], fragment_sizes: [Size], limit: Size) -> Decoder {
+pub fn receive(stream: [u8], fragment_sizes: [Size], limit: Size) -> Received {
   spec verdicts = wire.verdicts(stream, limit)
   claim result.messages == wire.messages(verdicts)
   claim result.counts.delivered == result.messages.size
@@ -27,20 +38,20 @@ pub fn receive(stream: [u8], fragment_sizes: [Size], limit: Size) -> Decoder {
   // No frame goes uncounted, and none is counted twice.
   claim result.counts.delivered + result.counts.dropped() == laws.frame_count(stream)
 
-  var decoder = Decoder.new(limit), at: Size = 0
+  var decoder = Decoder.new(limit), messages = List<List<u8>>(), at: Size = 0
   for size in fragment_sizes {
-    invariant at <= stream.size and decoder.heard == stream[..at]
+    invariant at <= stream.size and decoder.heard == stream[..at] and messages == decoder.messages
 
     end = min(at + size, stream.size)
-    decoder.feed(stream[at..end], _ => {})
+    feed_and_collect(edit decoder, stream[at..end], edit messages)
     at = end
   }
 
-  decoder.feed(stream[at..], _ => {})
+  feed_and_collect(edit decoder, stream[at..], edit messages)
   prove decoder.heard == stream
   proof laws.each_frame_counts_once(stream, limit)
   proof laws.verdicts_add_up(verdicts)
-  decoder
+  Received { messages, counts: decoder.counts }
 }
 
 // The room that `max_frame_size` gives is always enough.
@@ -54,7 +65,7 @@ fn encoded(message: [u8]) -> List<u8> {
 }
 
 // On a clean line, every message comes out as it went in, once and in order.
-pub fn send_on_clean_line(sent: [List<u8>], fragment_sizes: [Size], limit: Size) -> Decoder {
+pub fn send_on_clean_line(sent: [List<u8>], fragment_sizes: [Size], limit: Size) -> Received {
   require sent.all(message => message.size <= limit)
   claim succeeds and result.messages == sent and result.counts.dropped() == 0
 
@@ -76,7 +87,7 @@ pub fn send_amid_noise(
   after: [u8],
   fragment_sizes: [Size],
   limit: Size,
-) -> Decoder {
+) -> Received {
   require message.size <= limit
   claim succeeds
     and result.messages
