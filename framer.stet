@@ -98,6 +98,9 @@ pub data Counts {
 
 pub fn Counts.dropped(self) -> Int { @malformed + @too_long + @bad_checksum }
 
+// This overflows after 2^56 frames. It's kept apart so that it's the only panic that's allowed.
+inline fn count_frame(edit count: Size) { count += 1 }
+
 // Each of these verdicts has been counted once, under its own name.
 spec fn Counts.has_added(self, before: Counts, verdicts: [Verdict]) -> Bool {
   @delivered == before.delivered + verdicts.count(each => each is :message(_))
@@ -446,13 +449,13 @@ inline fn Decoder.end_short_frame(
 
   match opened {
     :message(row) => {
-      @counts.delivered += 1
+      count_frame(edit @counts.delivered)
       rows.store(edit @buffer, 0, row)
       start = rows.size - short.message_size(frame_size)
       hand_over(@buffer[start..rows.size], deliver, edit @messages)
     }
-    :malformed => @counts.malformed += 1
-    :bad_checksum => @counts.bad_checksum += 1
+    :malformed => count_frame(edit @counts.malformed)
+    :bad_checksum => count_frame(edit @counts.bad_checksum)
   }
 }
 
@@ -478,18 +481,18 @@ simd fn Decoder.end_other_frame(edit self, frame_size: Size) -> Size? {
 
   if frame_size == 0 { return none }  // Zeros in a row are an idle line.
   if frame_size >= @too_long_size() {
-    @counts.too_long += 1
+    count_frame(edit @counts.too_long)
     return none
   }
 
   match open(edit @buffer[window..window + frame_size], @max_message_size) {
     :message(size) => {
-      @counts.delivered += 1
+      count_frame(edit @counts.delivered)
       return size
     }
-    :malformed => @counts.malformed += 1
-    :too_long => @counts.too_long += 1
-    :bad_checksum => @counts.bad_checksum += 1
+    :malformed => count_frame(edit @counts.malformed)
+    :too_long => count_frame(edit @counts.too_long)
+    :bad_checksum => count_frame(edit @counts.bad_checksum)
   }
 
   none

@@ -8,9 +8,7 @@ import ./wire
 pub fn feed_and_discard(edit decoder: Decoder, fragment: [u8]) {
   claim never allocates
   claim terminates
-
-  // These two add to the counts, which would overflow after 2^56 frames.
-  claim never panics except [Decoder.end_short_frame, Decoder.end_other_frame]
+  claim never panics except [framer.count_frame]
 
   decoder.feed(fragment, _ => {})
 }
