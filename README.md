@@ -59,7 +59,7 @@ Putting that code under `has_vectors()` wouldn't help `stet run` here, where the
 wire.stet states the format, and what a receiver should make of any stream, in 80 lines that share no code with the package. The code is proved to do just that on every path, whatever the size of the message or the fragment. laws.stet proves what follows from the format, and proved.stet joins the two, from `encode` through to the decoder. proofs/ has the lemmas.
 
 **Proved**
-- `encode` writes exactly the frame above, which has no zero but its last byte and fits in `max_frame_size`. The bytes beyond that size are untouched. It fails exactly when the buffer is smaller, and then changes nothing.
+- `encode` writes exactly the frame above, which has no zero but its last byte and fits in `max_frame_size`. The bytes beyond that size are untouched. It fails exactly when the buffer is smaller, and then changes nothing, and its `NoRoom` has both sizes.
 - What a decoder delivers and counts depends only on its limit and the stream, and not on how that's chopped up.
 - On a clean line, every message that's within the limit comes out as it went in, once and in order, and nothing is dropped.
 - The first intact frame after a delimiter gets through if its message is within the limit, whatever comes before it or after it, and wherever in a fragment that delimiter is.
@@ -77,4 +77,4 @@ wire.stet states the format, and what a receiver should make of any stream, in 8
 - That wire.stet is the usual COBS and CRC-32C. The code is compared with frames that were worked out by hand, and with the slow, plain versions in plain.tests.
 - That the built vector code gives the source's answers, on the processor that runs the tests. test/optimized.sh compares it with the plain versions at each message size up to 530, and on both sides of each limit where the path changes. test/stream.sh checks it on 100 million messages.
 - Messages of 16 MB, intact and damaged, in test/large.stet.
-- The numbers in a `NoRoom`, and the demo.
+- The demo.

@@ -46,6 +46,10 @@ pub fn max_frame_size(message_size: Size) -> Int {
 pub fn encode(edit buffer: [u8], message_size: Size) -> Size fails NoRoom {
   claim fails == (buffer.size < max_frame_size(message_size))
   claim if fails { buffer == old buffer }
+  claim if fails NoRoom(refusal) {
+    refusal.needed == max_frame_size(message_size) and refusal.buffer_size == buffer.size
+  }
+
   claim if succeeds { message_size < result <= max_frame_size(message_size) }
   claim if succeeds { buffer[..result] == wire.frame((old buffer)[..message_size]) }
   claim if succeeds { buffer[result - 1] == 0 and not buffer[..result - 1].has(0) }
