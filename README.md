@@ -39,7 +39,7 @@ Noise with no zero after it spoils the next frame. Extra zeros are ignored, so a
 ## On the wire
 A frame is `COBS(message + checksum) + 0`. The checksum is the CRC-32C of `kiln` followed by the message, in four bytes, lowest first. Without that prefix, four zeros would pass as an empty message. For example, `11 00 22` is sent as `02 11 04 22 3c 19 02 5d 00`.
 
-Random damage gets past the checksum about once in four billion times. It's no defense against forgery, and nothing is sent again.
+Random damage should get past the checksum about once in four billion times. It's no defense against forgery, and nothing is sent again.
 
 ## The demo
     stet build demo/main.stet -o tmp/demo
@@ -66,11 +66,11 @@ wire.stet states the format, and what a receiver should make of any stream, in 8
 - A message is delivered only if it's within the limit, and the bytes since the last delimiter are exactly its frame, or that frame with an empty block at its end.
 - Each frame is counted once, when its delimiter arrives, and under the name that wire.stet gives it. An idle line isn't counted.
 - A frame that unstuffs to a message and its checksum with one byte wrong is always dropped.
-- No message or stream makes `encode` or `feed` panic or loop forever, neither allocates, and the decoder's buffer never changes size. A count would panic after 2^56 frames.
+- No message or stream makes `encode` or `feed` panic or loop forever, neither allocates, and the decoder's buffer never changes size. A count would panic after 2^56 frames, so a program that calls `feed` can say `must only panic explicitly`, but not `must not panic`.
 
 **Where the proofs stop**
 - They leave out what your `deliver` does. What's delivered is proved with one that keeps a copy of each message, and the last point above with one that does nothing.
-- Other damage, including one wrong code byte, can turn a frame into another message's valid frame. How seldom that happens is neither proved nor tested.
+- Other damage, including one wrong code byte, can turn a frame into another message's valid frame. For example, `01 01 03 78 23 01 02 41 06 01 63 01 01 02 08 02 41 02 ff 01 01 01 00` is also valid if it starts with `0b`. How seldom that happens is neither proved nor tested.
 - They're about the source, and take the claims of Stet's own library as given, such as that `crc.crc32c` is CRC-32C.
 
 **Only tested**
