@@ -97,6 +97,7 @@ pub inline fn stuff_medium(edit buffer: [u8], size: Size) {
   // mispredicted branch. A pass that finds none writes a code that's corrected below.
   var code_at = 0
   for _ in 0..2 {
+    // The blocks before code_at are closed, and the mask has the zeros that are left.
     invariant is_closed_up_to(buffer[..size + 1], bytes, code_at, zeros)
 
     code_at = close_block(edit buffer[..size + 1], code_at, edit zeros)
@@ -320,6 +321,7 @@ inline fn unstuff_long(edit buffer: [u8]) -> Size? {
     if run < min_hopped_run {
       var entry = [rows.first_place + u8(run); 2 * rows.size]
       while from + rows.size <= buffer.size {
+        // All before `from` is unstuffed, and the open block has `run` bytes to go.
         invariant 0 <= run < max_run_beyond_row and is_unstuffed_up_to(buffer, input, from, to, run)
         invariant every k in 0..2 * rows.size { entry[k] == rows.first_place + run }
 
@@ -353,7 +355,5 @@ inline fn unstuff_long(edit buffer: [u8]) -> Size? {
       buffer[to] = 0
       to += 1
     }
-
-    prove wire.unstuffed(input) == joined(buffer[1..to], wire.unstuffed(input[from - 1..]))
   }
 }

@@ -200,7 +200,6 @@ simd fn Decoder.feed_from(edit self, fragment: [u8], from: Size, deliver: fn([u8
 
   var at = from
   loop {
-    invariant at < fragment.size or @filled == 0
     invariant at == from or @filled == 0
 
     // All of the fragment before `at` has been dealt with.

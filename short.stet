@@ -47,7 +47,6 @@ pub inline fn encode(edit frame: [u8]) -> Bool {
   frame.store_le32(1 + size, sum)
   frame[frame.size - 1] = 0
   prove starts_stuffed(frame, message, 4)
-  prove frame[1 + size..5 + size] == wire.checksum_bytes(message)
   proof blocks.frame_with_plain_checksum(frame, message)
   true
 }
