@@ -1,11 +1,8 @@
 # Notes
 
 ## Open questions about the spec
-- **Does a frame that follows noise, with no delimiter between them, have to get through?** SPEC.md promises only the first intact frame *after* a delimiter, and uses zero to mark a frame's end. So the encoder writes no zero in front, and such a frame is dropped along with the noise. A sender that wants more can send a zero first.
-- **Are two delimiters in a row a malformed frame?** Taken as no: it's an idle line, and isn't counted.
-- **Does "a few million short messages in seconds" have to hold in JavaScript?** Taken as no. The demo passes a million in about 0.1 s when it's built, 2 s under a plain `stet run`, and 10 s in node. Putting plain code beside the vector code, under `has_vectors()`, should speed up JavaScript, but users' native builds would lose the vector code unless they're verified.
-- **Should a count stop at 2^56 frames, and not panic?** Taken as no, since no line gets that far. But the guard keeps a program that says `must not panic` from being released if it calls `feed`. A count that stopped would remove that guard.
-- **Does every frame with one wrong byte have to be dropped?** Taken as no, since SPEC.md leaves the checksum to the builder. It covers the message, so a wrong COBS code changes several bytes, and very rarely they pass. A checksum of the stuffed bytes could catch every wrong code, but would change the format.
+- **Does a link have to tell every plain frame from its own?** Taken as no. An 8-byte reading in 16 bytes leaves one byte for its kind, so a plain message that happens to be in the link's format is taken for the link's. The kinds are bytes that no UTF-8 text has.
+- **What is an intact frame that isn't in the link's format, and is longer than any that the link would accept?** Taken as too long, and not a stray, since the link has no room to check it.
 
 ## Rules that must always hold
 1. On a clean line, every message comes out exactly as it went in, once and in order, however the stream is chopped up.
@@ -14,11 +11,34 @@
 4. Whatever noise came before, the first intact frame after a delimiter gets through.
 5. No bytes from the line can crash or hang the decoder, or make its buffer grow.
 6. Encoding or decoding a frame allocates nothing.
+7. Short of damage that passes the checksum, a link hands over no command changed, out of order, or twice to one run of the receiver.
+8. With the same exception, a confirmed command was handed over, and an unsent one never is.
+9. Once made, a link allocates nothing, and no bytes from the lead can crash or hang it.
 
 ## Other rules
+### Plain framing
 - A message may be empty.
 - A frame is counted when its delimiter arrives, even if it became too long well before.
 - A frame with several faults is counted under the first that applies: more bytes before its delimiter than `max_frame_size` of the limit (`too_long`), malformed, a message over the limit (also `too_long`), a bad checksum.
 - The counts are of what lies between delimiters. Noise that adds a zero to a frame can make two drops of it, and a lost delimiter makes one drop of two frames.
 - `encode` asks for all of `max_frame_size`, even if this message's frame would be smaller.
 - The encoder writes no empty block after a last full one, but the decoder accepts one.
+- The encoder writes no zero in front of a frame, so one that follows noise with no delimiter between them is dropped along with the noise.
+- Two delimiters in a row are an idle line, and aren't counted.
+- A frame with one wrong COBS code may, very rarely, pass the checksum.
+- A count panics after 2^56 frames, and doesn't stop there.
+- Native speed comes first. "A few million short messages in seconds" needn't hold in JavaScript.
+
+### The link
+- A link is refused if its queue size, wait or tries is zero. Its limit and its run number may be zero.
+- A reading goes out at once and only once, even while commands wait. One of 8 bytes takes at most 16 on the lead.
+- Commands are copied into the queue and numbered from 1. Only the oldest is on its way, and it takes a place in the queue too.
+- A command's first try goes out at once. The next goes out when a whole wait has passed since the last, and time beyond that wait isn't carried over.
+- Each command gets one outcome, in order. It's *confirmed* when its confirmation arrives, *unconfirmed* a whole wait after its last try, or *unsent* at that moment if it was queued behind an unconfirmed one. Later commands go out as usual.
+- A confirmation of anything but the command that's on its way changes nothing, and isn't counted.
+- The limit counts the program's own bytes. A message over it is refused as too long, and otherwise a command is refused if the queue is full. A refusal changes nothing, and uses no number.
+- A command is handed over and then confirmed, in the same call. A repeat is a command with the run and number of the last one that was handed over. It's confirmed again, but not handed over.
+- A message over the receiver's limit is dropped as too long, and isn't confirmed. An intact frame that isn't in the link's format is a stray.
+- Crackle on an idle lead doesn't spoil the link's next frame.
+- Either end may restart with a new run number. New commands are never taken for repeats, or confirmed by an earlier run's confirmations. A restarted receiver may be handed a command that its earlier run had.
+- Command numbers never wrap. Like a count, they panic at 2^56.
