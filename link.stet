@@ -1,0 +1,108 @@
+// One end of a two-way lead. It sends readings once, and gets each command through once or says
+// that it failed. It reads no clock and touches no device: the program feeds it bytes, tells it how
+// much time has passed, and handles the events that follow.
+
+pub module
+
+// Every index and sum has to be proved safe, so that no bytes from the lead can cause a crash.
+must only panic explicitly
+
+import ./framer { Decoder }
+import ./packet { Packet }
+import ./protocol { Protocol }
+
+pub type Milliseconds = Int where it >= 0
+
+pub data Settings {
+  max_message_size: Size,  // It counts the program's own bytes, whether sent or received.
+  queue_size: Size,        // It includes the command that's on its way.
+  wait_ms: Milliseconds,   // How long each try waits for its confirmation.
+  tries: Size,
+  run: u32,  // This end must never have used it before.
+}
+
+pub type BadSetting = zero_queue_size | zero_wait | zero_tries
+
+BadSetting is Shown {
+  fn text(self) -> Text {
+    match self {
+      :zero_queue_size => "a link's queue size can't be zero"
+      :zero_wait => "a link's wait can't be zero"
+      :zero_tries => "a link's number of tries can't be zero"
+    }
+  }
+}
+
+pub type Refusal = too_long
+
+Refusal is Shown {
+  fn text(self) -> Text {
+    match self {
+      :too_long => "the message is over the link's limit"
+    }
+  }
+}
+
+// What a link asks of its program, or tells it. The bytes are only lent, so copy them to keep them.
+pub type Event =
+  | write([u8])  // Put these bytes on the lead.
+  | reading([u8])
+
+pub data Counts {
+  strays: Int = 0,  // Intact frames that weren't in the link's format.
+
+  // Dropped frames, as a Decoder counts them.
+  malformed: Int = 0,
+  too_long: Int = 0,
+  bad_checksum: Int = 0,
+}
+
+pub fn Counts.dropped(self) -> Int { @malformed + @too_long + @bad_checksum }
+
+// A copy would give its own commands the same run and numbers, so there can't be one.
+pub unique type Link { protocol: Protocol, decoder: Decoder, buffer: List<u8> }
+  claim @buffer.size == 1 + framer.max_frame_size(@protocol.max_packet_size())
+
+// This is the only call that allocates.
+pub fn Link.new(settings: Settings) -> Link fails BadSetting {
+  if settings.queue_size == 0 { fail :zero_queue_size }
+  if settings.wait_ms == 0 { fail :zero_wait }
+  if settings.tries == 0 { fail :zero_tries }
+
+  max_packet_size = Size.of(settings.max_message_size + packet.header_size)
+    else panic("a message of this size can't fit in memory")
+
+  Link {
+    protocol: Protocol.new(settings),
+    decoder: Decoder.new(max_packet_size),
+    buffer: List.filled(1 + framer.max_frame_size(max_packet_size), u8(0)),
+  }
+}
+
+// Writes a reading at once. It's never confirmed or sent again.
+pub fn Link.send_reading(edit self, message: [u8], handle: fn(Event)) fails Refusal {
+  write(@protocol.reading(message), edit @buffer, handle)
+}
+
+// Takes the next bytes from the lead.
+pub fn Link.feed(edit self, fragment: [u8], handle: fn(Event)) {
+  @decoder.feed(fragment, bytes => @protocol.receive(bytes, handle))
+}
+
+pub fn Link.counts(self) -> Counts {
+  Counts {
+    strays: @protocol.strays,
+    malformed: @decoder.counts.malformed,
+    too_long: @decoder.counts.too_long + @protocol.too_long,
+    bad_checksum: @decoder.counts.bad_checksum,
+  }
+}
+
+// The frame follows a delimiter, so that any crackle before it is dropped by itself.
+fn write(outgoing: Packet, edit buffer: [u8], handle: fn(Event)) {
+  size = outgoing.size()
+  buffer[0] = framer.delimiter
+  outgoing.store(edit buffer[1..1 + size])
+  frame_size = framer.encode(edit buffer[1..], size) catch _ { panic("any packet has room") }
+  handle(:write(buffer[..1 + frame_size]))
+}
