@@ -1,0 +1,52 @@
+// A queue of messages, whose memory is all allocated when it's made.
+
+must only panic explicitly
+
+type Slot { bytes: List<u8>, size: Size = 0 } where size <= bytes.size
+
+pub type Ring {
+  pub readonly max_message_size: Size,
+  slots: List<Slot>,
+  first: Size = 0,
+  pub readonly size: Size = 0,
+} where first < slots.size and size <= slots.size
+  claim every slot in @slots { slot.bytes.size == @max_message_size }
+
+pub fn Ring.new(capacity: Size, max_message_size: Size) -> Ring {
+  require capacity > 0
+
+  slots = List.filled_by(capacity, _ => Slot { bytes: List.filled(max_message_size, u8(0)) })
+  Ring { max_message_size, slots }
+}
+
+pub fn Ring.is_full(self) -> Bool { @size == @slots.size }
+
+// The oldest message is at 0.
+pub fn Ring.message(self, index: Size) -> [u8] {
+  require index < @size
+
+  slot = @slots[@slot_of(index)]
+  slot.bytes[..slot.size]
+}
+
+pub fn Ring.push(edit self, message: [u8]) {
+  require not @is_full(), message.size <= @max_message_size
+
+  edit slot = @slots[@slot_of(@size)]
+  slot.bytes[..message.size].copy_from(message)
+  slot.size = message.size
+  @size += 1
+}
+
+pub fn Ring.remove_oldest(edit self) {
+  require @size > 0
+
+  @first = @slot_of(1)
+  @size -= 1
+}
+
+fn Ring.slot_of(self, index: Size) -> Size {
+  require index <= @slots.size
+
+  if @first + index < @slots.size { @first + index } else { @first + index - @slots.size }
+}
