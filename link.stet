@@ -9,7 +9,7 @@ must only panic explicitly
 
 import ./framer { Decoder }
 import ./packet { Packet }
-import ./protocol { Protocol }
+import ./protocol { Action, Protocol }
 
 pub type Milliseconds = Int where it >= 0
 
@@ -33,23 +33,30 @@ BadSetting is Shown {
   }
 }
 
-pub type Refusal = too_long
+pub type Refusal = too_long | queue_full
 
 Refusal is Shown {
   fn text(self) -> Text {
     match self {
       :too_long => "the message is over the link's limit"
+      :queue_full => "the link's queue of commands is full"
     }
   }
 }
+
+pub type Outcome =
+  | confirmed  // It was handed over.
 
 // What a link asks of its program, or tells it. The bytes are only lent, so copy them to keep them.
 pub type Event =
   | write([u8])  // Put these bytes on the lead.
   | reading([u8])
+  | command([u8])
+  | outcome(number: Size, outcome: Outcome)  // What became of one of this end's commands.
 
 pub data Counts {
-  strays: Int = 0,  // Intact frames that weren't in the link's format.
+  repeats: Int = 0,  // Commands that arrived again, and weren't handed over.
+  strays: Int = 0,   // Intact frames that weren't in the link's format.
 
   // Dropped frames, as a Decoder counts them.
   malformed: Int = 0,
@@ -81,16 +88,24 @@ pub fn Link.new(settings: Settings) -> Link fails BadSetting {
 
 // Writes a reading at once. It's never confirmed or sent again.
 pub fn Link.send_reading(edit self, message: [u8], handle: fn(Event)) fails Refusal {
-  write(@protocol.reading(message), edit @buffer, handle)
+  @protocol.send_reading(message, action => perform(action, edit @buffer, handle))
+}
+
+// Copies a command into the queue, and returns its number. It's written at once if it's the oldest.
+pub fn Link.send_command(edit self, message: [u8], handle: fn(Event)) -> Size fails Refusal {
+  @protocol.send_command(message, action => perform(action, edit @buffer, handle))
 }
 
 // Takes the next bytes from the lead.
 pub fn Link.feed(edit self, fragment: [u8], handle: fn(Event)) {
-  @decoder.feed(fragment, bytes => @protocol.receive(bytes, handle))
+  @decoder.feed(fragment, bytes => {
+    @protocol.receive(bytes, action => perform(action, edit @buffer, handle))
+  })
 }
 
 pub fn Link.counts(self) -> Counts {
   Counts {
+    repeats: @protocol.repeats,
     strays: @protocol.strays,
     malformed: @decoder.counts.malformed,
     too_long: @decoder.counts.too_long + @protocol.too_long,
@@ -98,11 +113,21 @@ pub fn Link.counts(self) -> Counts {
   }
 }
 
-// The frame follows a delimiter, so that any crackle before it is dropped by itself.
-fn write(outgoing: Packet, edit buffer: [u8], handle: fn(Event)) {
+fn perform(action: Action, edit buffer: [u8], handle: fn(Event)) {
+  match action {
+    :send(outgoing) => {
+      size = encode(outgoing, edit buffer)
+      handle(:write(buffer[..size]))
+    }
+    :tell(event) => handle(event)
+  }
+}
+
+// Puts the bytes for the lead at the buffer's start, and returns their size. The frame follows a
+// delimiter, so that any crackle before it is dropped by itself.
+fn encode(outgoing: Packet, edit buffer: [u8]) -> Size {
   size = outgoing.size()
   buffer[0] = framer.delimiter
   outgoing.store(edit buffer[1..1 + size])
-  frame_size = framer.encode(edit buffer[1..], size) catch _ { panic("any packet has room") }
-  handle(:write(buffer[..1 + frame_size]))
+  1 + (framer.encode(edit buffer[1..], size) catch _ { panic("any packet has room") })
 }

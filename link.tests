@@ -10,12 +10,18 @@ fn Log.note(edit self, event: Event) {
   match event {
     :write(bytes) => @written.extend(bytes)
     :reading(message) => @told.push("reading {message.utf8_lossy()}")
+    :command(message) => @told.push("command {message.utf8_lossy()}")
+    :outcome(number, outcome) => @told.push("{number} {outcome.name}")
   }
 }
 
 fn End.new(settings: Settings = usual) -> End { End { link: Link.new(settings) } }
 
 fn End.reading(edit self, message: [u8]) { @link.send_reading(message, event => @log.note(event)) }
+
+fn End.command(edit self, message: [u8]) -> Size {
+  @link.send_command(message, event => @log.note(event))
+}
 
 // The bytes arrive one at a time.
 fn End.feed(edit self, bytes: [u8]) {
@@ -26,9 +32,25 @@ fn End.written(edit self) -> List<u8> { replace(edit @log.written, []) }
 
 fn End.told(edit self) -> List<Text> { replace(edit @log.told, []) }
 
+// Carries bytes both ways, until neither end has any more to say.
+fn settle(edit a: End, edit b: End) {
+  while not a.log.written.is_empty() or not b.log.written.is_empty() {
+    b.feed(a.written())
+    a.feed(b.written())
+  }
+}
+
 fn on_lead(packet_bytes: [u8]) -> List<u8> { concat([[0], plain.frame(packet_bytes)]) }
 
 fn reading_on_lead(message: [u8]) -> List<u8> { on_lead(concat([[0xf5], message])) }
+
+fn command_on_lead(run: u32, number: u64, message: [u8]) -> List<u8> {
+  on_lead(concat([[0xf6], run.le_bytes(), number.le_bytes(), message]))
+}
+
+fn confirmation_on_lead(run: u32, number: u64) -> List<u8> {
+  on_lead(concat([[0xf7], run.le_bytes(), number.le_bytes()]))
+}
 
 test "zero is refused for the queue size, the wait or the tries, and allowed for the rest" {
   expect Link.new(Settings { ..usual, queue_size: 0 }) fails :zero_queue_size
@@ -69,4 +91,82 @@ test "damaged frames and strays are counted under their own names" {
   expect b.told() == [] and b.written() == []
   expect b.link.counts() == Counts { bad_checksum: 1, malformed: 2, strays: 3, too_long: 4 }
   expect b.link.counts().dropped() == 7
+}
+
+test "both ways" {
+  var a = End.new(), b = End.new()
+  expect a.command("hold") == 1 and a.command("hold") == 2 and a.command("") == 3
+  expect b.command("door open") == 1
+  b.reading("1222 C")
+  settle(edit a, edit b)
+  expect b.told() == ["command hold", "1 confirmed", "command hold", "command "]
+  expect a.told()
+    == ["command door open", "reading 1222 C", "1 confirmed", "2 confirmed", "3 confirmed"]
+  expect a.link.counts() == Counts {} and b.link.counts() == Counts {}
+}
+
+test "crackle and a stray" {
+  var a = End.new(), b = End.new()
+  crackle: [u8] = [0x5a, 0x17]
+  a.reading("1222 C")
+  b.feed(concat([crackle, a.written()]))
+  _ = a.command("hold")
+  b.feed(concat([crackle, a.written()]))
+  a.feed(concat([crackle, b.written()]))
+  expect b.told() == ["reading 1222 C", "command hold"] and a.told() == ["1 confirmed"]
+  expect b.link.counts() == Counts { malformed: 2 } and a.link.counts() == Counts { malformed: 1 }
+
+  b.feed(plain.frame([]))
+  expect b.told() == [] and b.written() == []
+  expect b.link.counts() == Counts { malformed: 2, strays: 1 }
+}
+
+test "a refusal uses no number, and too long comes before a full queue" {
+  var a = End.new(Settings { ..usual, queue_size: 1 })
+  expect a.command("x".repeat(33)) fails :too_long
+  expect a.command("a") == 1
+  expect a.command("x".repeat(33)) fails :too_long
+  expect a.command("b") fails :queue_full
+  expect a.written() == command_on_lead(7, 1, "a")
+  a.feed(confirmation_on_lead(7, 1))
+  expect a.command("c") == 2 and a.written() == command_on_lead(7, 2, "c")
+}
+
+test "a command at the limit is confirmed, and any longer one is dropped" {
+  for limit in [0, 8, 236, 237, 238, 249, 250, 251] {
+    settings = Settings { ..usual, max_message_size: limit }
+    var a = End.new(settings), b = End.new(settings)
+    for extra in 1..=3 { b.feed(command_on_lead(7, 1, "x".repeat(limit + extra))) }
+    expect b.written() == [] and b.link.counts() == Counts { too_long: 3 }
+
+    _ = a.command("x".repeat(limit))
+    settle(edit a, edit b)
+    expect b.told() == ["command {"x".repeat(limit)}"] and a.told() == ["1 confirmed"]
+  }
+}
+
+test "only a command with the last one's run and whole number is a repeat" {
+  var b = End.new()
+  ids: List<(u32, u64)> = [(0, 0), (7, 1), (7, 1 + (1 << 32)), (7, u64.max_value()), (7, 2), (8, 2)]
+  for (run, number) in ids {
+    b.feed(command_on_lead(run, number, "hold").repeat(2))
+    expect b.told() == ["command hold"]
+    expect b.written() == confirmation_on_lead(run, number).repeat(2)
+  }
+
+  expect b.link.counts() == Counts { repeats: ids.size }
+}
+
+test "a confirmation of anything but the command on its way changes nothing" {
+  var a = End.new()
+  a.feed(confirmation_on_lead(7, 1))
+  _ = a.command("a")
+  _ = a.command("b")
+  ids: List<(u32, u64)> = [(7, 0), (7, 2), (8, 1), (7, 1 + (1 << 32))]
+  for (run, number) in ids { a.feed(confirmation_on_lead(run, number)) }
+  expect a.told() == [] and a.written() == command_on_lead(7, 1, "a")
+
+  a.feed(confirmation_on_lead(7, 1).repeat(2))
+  expect a.told() == ["1 confirmed"] and a.written() == command_on_lead(7, 2, "b")
+  expect a.link.counts() == Counts {}
 }

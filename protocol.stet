@@ -2,36 +2,88 @@
 
 must only panic explicitly
 
-import ./link { Event, Refusal, Settings }
-import ./packet { Packet }
+import ./link { Event, Outcome, Refusal, Settings }
+import ./packet { Id, Packet }
+import ./ring { Ring }
+
+pub type Action = send(Packet) | tell(Event)
 
 pub type Protocol {
   pub readonly settings: Settings,
+
+  // The commands that have no outcome yet. The oldest is on its way.
+  queue: Ring,
+  given: Size = 0,  // This is also the newest command's number.
+
+  // The lead keeps its order, and a sender never goes back, so only this command can come again.
+  last_handed: Id? = none,
+
+  pub readonly repeats: Size = 0,
   pub readonly strays: Size = 0,
 
   // The decoder has room for a command's header, so it passes a reading that's a little too long.
   pub readonly too_long: Size = 0,
 }
+  claim @queue.size <= @given and @queue.max_message_size == @settings.max_message_size
 
 pub spec fn Protocol.max_packet_size(self) -> Int {
   @settings.max_message_size + packet.header_size
 }
 
-pub fn Protocol.new(settings: Settings) -> Protocol { Protocol { settings } }
+pub fn Protocol.new(settings: Settings) -> Protocol {
+  require settings.queue_size > 0
 
-// Returns the packet to send.
-pub fn Protocol.reading(self, message: [u8]) -> Packet fails Refusal {
+  Protocol { settings, queue: Ring.new(settings.queue_size, settings.max_message_size) }
+}
+
+pub fn Protocol.send_reading(self, message: [u8], act: fn(Action)) fails Refusal {
   if @is_too_long(message) { fail :too_long }
-  :reading(message)
+  act(:send(:reading(message)))
+}
+
+pub fn Protocol.send_command(edit self, message: [u8], act: fn(Action)) -> Size fails Refusal {
+  if @is_too_long(message) { fail :too_long }
+  if @queue.is_full() { fail :queue_full }
+
+  count(edit @given)
+  @queue.push(message)
+  if @queue.size == 1 { @start_oldest(act) }
+  @given
 }
 
 // Takes the contents of an intact frame.
-pub fn Protocol.receive(edit self, bytes: [u8], handle: fn(Event)) {
+pub fn Protocol.receive(edit self, bytes: [u8], act: fn(Action)) {
   match packet.parse(bytes) {
-    some(:reading(message)) if @is_too_long(message) => count(edit @too_long)
-    some(:reading(message)) => handle(:reading(message))
-    else => count(edit @strays)
+    none => count(edit @strays)
+    some(:reading(message) | :command(_, message)) if @is_too_long(message) => count(edit @too_long)
+    some(:reading(message)) => act(:tell(:reading(message)))
+    some(:command(id, message)) => {
+      if @last_handed == id { count(edit @repeats) } else { act(:tell(:command(message))) }
+      @last_handed = id
+      act(:send(:confirmation(id)))
+    }
+    some(:confirmation(id)) => if @queue.size > 0 and id == @oldest_id() {
+      @finish_oldest(:confirmed, act)
+      if @queue.size > 0 { @start_oldest(act) }
+    }
   }
+}
+
+fn Protocol.start_oldest(edit self, act: fn(Action)) {
+  require @queue.size > 0
+
+  act(:send(:command(@oldest_id(), @queue.message(0))))
+}
+
+fn Protocol.finish_oldest(edit self, outcome: Outcome, act: fn(Action)) {
+  require @queue.size > 0
+
+  @queue.remove_oldest()
+  act(:tell(:outcome(@given - @queue.size, outcome)))
+}
+
+fn Protocol.oldest_id(self) -> Id {
+  Id { run: @settings.run, number: u64(@given - @queue.size + 1) }
 }
 
 fn Protocol.is_too_long(self, message: [u8]) -> Bool { message.size > @settings.max_message_size }
