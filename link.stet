@@ -45,7 +45,9 @@ Refusal is Shown {
 }
 
 pub type Outcome =
-  | confirmed  // It was handed over.
+  | confirmed    // It was handed over.
+  | unconfirmed  // Its last try's wait ran out. It may have arrived, or may yet, or may never.
+  | unsent       // It was queued behind an unconfirmed one, and was never written.
 
 // What a link asks of its program, or tells it. The bytes are only lent, so copy them to keep them.
 pub type Event =
@@ -55,6 +57,7 @@ pub type Event =
   | outcome(number: Size, outcome: Outcome)  // What became of one of this end's commands.
 
 pub data Counts {
+  resends: Int = 0,  // Tries after a command's first.
   repeats: Int = 0,  // Commands that arrived again, and weren't handed over.
   strays: Int = 0,   // Intact frames that weren't in the link's format.
 
@@ -103,8 +106,14 @@ pub fn Link.feed(edit self, fragment: [u8], handle: fn(Event)) {
   })
 }
 
+// Tells the link how much time has passed since it was last told. It writes one try at most.
+pub fn Link.advance(edit self, elapsed_ms: Milliseconds, handle: fn(Event)) {
+  @protocol.advance(elapsed_ms, action => perform(action, edit @buffer, handle))
+}
+
 pub fn Link.counts(self) -> Counts {
   Counts {
+    resends: @protocol.resends,
     repeats: @protocol.repeats,
     strays: @protocol.strays,
     malformed: @decoder.counts.malformed,

@@ -28,6 +28,10 @@ fn End.feed(edit self, bytes: [u8]) {
   for byte in bytes { @link.feed([byte], event => @log.note(event)) }
 }
 
+fn End.advance(edit self, elapsed_ms: Milliseconds) {
+  @link.advance(elapsed_ms, event => @log.note(event))
+}
+
 fn End.written(edit self) -> List<u8> { replace(edit @log.written, []) }
 
 fn End.told(edit self) -> List<Text> { replace(edit @log.told, []) }
@@ -169,4 +173,149 @@ test "a confirmation of anything but the command on its way changes nothing" {
   a.feed(confirmation_on_lead(7, 1).repeat(2))
   expect a.told() == ["1 confirmed"] and a.written() == command_on_lead(7, 2, "b")
   expect a.link.counts() == Counts {}
+}
+
+test "a lost try, and a lost confirmation" {
+  for bit in 0..8 * command_on_lead(7, 1, "ramp").size {
+    var a = End.new(), b = End.new()
+    _ = a.command("ramp")
+    var first_try = a.written()
+    first_try[bit / 8] ^= u8(1) << (bit % 8)
+    b.feed(first_try)
+    a.advance(99)
+    expect a.written() == [] and b.told() == []
+
+    a.advance(1)
+    b.feed(a.written())
+    expect b.told() == ["command ramp"] and b.written() == confirmation_on_lead(7, 1)
+
+    a.advance(100)
+    settle(edit a, edit b)
+    expect b.told() == [] and a.told() == ["1 confirmed"]
+    expect a.link.counts() == Counts { resends: 2 } and b.link.counts().repeats == 1
+  }
+}
+
+test "a cut lead" {
+  var a = End.new(), b = End.new()
+  for message in ["a", "b", "c"] { _ = a.command(message) }
+  expect a.command("d") fails :queue_full
+  for now in 0..300 {
+    if now == 150 { a.reading("1222 C") }
+    expected: List<u8> = match now {
+      0 | 100 | 200 => command_on_lead(7, 1, "a")
+      150 => reading_on_lead("1222 C")
+      else => []
+    }
+
+    expect a.written() == expected and a.told() == []
+    a.advance(1)
+  }
+
+  expect a.told() == ["1 unconfirmed", "2 unsent", "3 unsent"] and a.written() == []
+  expect a.command("e") == 4
+  settle(edit a, edit b)
+  expect b.told() == ["command e"] and a.told() == ["4 confirmed"]
+}
+
+test "a jump in time, and a late confirmation" {
+  var a = End.new(), b = End.new()
+  _ = a.command("a")
+  b.feed(a.written())
+  expect b.told() == ["command a"]
+  for elapsed_ms in [10_000, 100] {
+    a.advance(elapsed_ms)
+    expect a.log.written == command_on_lead(7, 1, "a")
+    b.feed(a.written())
+    a.advance(0)
+    expect a.written() == []
+  }
+
+  a.advance(99)
+  expect a.told() == []
+  a.advance(1)
+  expect a.told() == ["1 unconfirmed"]
+
+  _ = a.command("b")
+  _ = a.written()
+  expect b.log.written == confirmation_on_lead(7, 1).repeat(3)
+  a.feed(b.written())
+  expect a.told() == [] and a.written() == []
+
+  a.advance(100)
+  settle(edit a, edit b)
+  expect b.told() == ["command b"] and a.told() == ["2 confirmed"]
+  expect b.link.counts() == Counts { repeats: 2 }
+}
+
+test "restarts" {
+  var a = End.new(), b = End.new()
+  _ = a.command("x")
+  b.feed(a.written())
+  expect b.told() == ["command x"]
+
+  a = End.new(Settings { ..usual, run: 8 })
+  expect a.command("x") == 1
+  _ = a.written()
+  a.feed(b.written())
+  expect a.told() == []
+  a.advance(100)
+  settle(edit a, edit b)
+  expect b.told() == ["command x"] and a.told() == ["1 confirmed"]
+
+  b = End.new(Settings { ..usual, run: 9 })
+  _ = a.command("y")
+  settle(edit a, edit b)
+  expect b.told() == ["command y"] and a.told() == ["2 confirmed"]
+}
+
+test "limits" {
+  var a = End.new(), b = End.new(Settings { ..usual, max_message_size: 8 })
+  expect a.command("x".repeat(33)) fails :too_long
+  expect a.reading("x".repeat(33)) fails :too_long
+  _ = a.command("12345678")
+  settle(edit a, edit b)
+  expect b.told() == ["command 12345678"] and a.told() == ["1 confirmed"]
+
+  a.reading("123456789")
+  _ = a.command("123456789")
+  for _ in 0..3 {
+    settle(edit a, edit b)
+    expect a.told() == []
+    a.advance(100)
+  }
+
+  expect b.told() == [] and a.told() == ["2 unconfirmed"]
+  expect b.link.counts() == Counts { too_long: 4 }
+}
+
+test "a long outage" {
+  set_time_limit(120s)
+  for lost in [1, 255, 65_535] {
+    settings = Settings { ..usual, tries: 1 }
+    var a = End.new(settings), b = End.new(settings)
+    _ = a.command("hold")
+    settle(edit a, edit b)
+    expect b.told() == ["command hold"] and a.told() == ["1 confirmed"]
+    for number in 2..2 + lost {
+      _ = a.command("hold")
+      _ = a.written()
+      a.advance(100)
+      expect a.told() == ["{number} unconfirmed"]
+    }
+
+    _ = a.command("hold")
+    settle(edit a, edit b)
+    expect b.told() == ["command hold"] and a.told() == ["{lost + 2} confirmed"]
+  }
+}
+
+test "the longest wait and the longest jump don't overflow" {
+  var a = End.new(Settings { ..usual, wait_ms: Int.max_value(), tries: 1 })
+  a.advance(Int.max_value())
+  _ = a.command("a")
+  a.advance(Int.max_value() - 1)
+  expect a.told() == []
+  a.advance(Int.max_value())
+  expect a.told() == ["1 unconfirmed"]
 }

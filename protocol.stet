@@ -2,7 +2,7 @@
 
 must only panic explicitly
 
-import ./link { Event, Outcome, Refusal, Settings }
+import ./link { Event, Milliseconds, Outcome, Refusal, Settings }
 import ./packet { Id, Packet }
 import ./ring { Ring }
 
@@ -14,10 +14,13 @@ pub type Protocol {
   // The commands that have no outcome yet. The oldest is on its way.
   queue: Ring,
   given: Size = 0,  // This is also the newest command's number.
+  tries_made: Size = 0,
+  wait_left_ms: Milliseconds = 0,
 
   // The lead keeps its order, and a sender never goes back, so only this command can come again.
   last_handed: Id? = none,
 
+  pub readonly resends: Size = 0,
   pub readonly repeats: Size = 0,
   pub readonly strays: Size = 0,
 
@@ -47,7 +50,7 @@ pub fn Protocol.send_command(edit self, message: [u8], act: fn(Action)) -> Size 
 
   count(edit @given)
   @queue.push(message)
-  if @queue.size == 1 { @start_oldest(act) }
+  if @queue.size == 1 { @try_oldest(1, act) }
   @given
 }
 
@@ -64,14 +67,30 @@ pub fn Protocol.receive(edit self, bytes: [u8], act: fn(Action)) {
     }
     some(:confirmation(id)) => if @queue.size > 0 and id == @oldest_id() {
       @finish_oldest(:confirmed, act)
-      if @queue.size > 0 { @start_oldest(act) }
+      if @queue.size > 0 { @try_oldest(1, act) }
     }
   }
 }
 
-fn Protocol.start_oldest(edit self, act: fn(Action)) {
+pub fn Protocol.advance(edit self, elapsed_ms: Milliseconds, act: fn(Action)) {
+  if @queue.size == 0 { return }
+
+  if elapsed_ms < @wait_left_ms {
+    @wait_left_ms -= elapsed_ms
+  } else if @tries_made < @settings.tries {
+    count(edit @resends)
+    @try_oldest(@tries_made + 1, act)
+  } else {
+    @finish_oldest(:unconfirmed, act)
+    while @queue.size > 0 { @finish_oldest(:unsent, act) }
+  }
+}
+
+fn Protocol.try_oldest(edit self, try_number: Size, act: fn(Action)) {
   require @queue.size > 0
 
+  @tries_made = try_number
+  @wait_left_ms = @settings.wait_ms
   act(:send(:command(@oldest_id(), @queue.message(0))))
 }
 
