@@ -1,0 +1,109 @@
+// A slow, obvious link, written from the ticket and README.md. It keeps a clock and all that it has
+// handed over, which the real one doesn't. It calls none of the package's code.
+
+import ./link { Counts, Outcome, Settings }
+import ./plain
+
+// An event that owns its bytes, or what a call returned.
+pub type Seen =
+  | write(List<u8>)
+  | reading(List<u8>)
+  | command(List<u8>)
+  | outcome(Int, Outcome)
+  | numbered(Int)
+  | refused(Text)
+
+pub data Model {
+  settings: Settings,
+  now: Int = 0,
+  next_number: Int = 1,
+  queue: List<(Int, List<u8>)> = [],
+  try_times: List<Int> = [],
+  handed_ids: List<List<u8>> = [],
+  unfinished: List<u8> = [],
+  counts: Counts = Counts {},
+}
+
+pub fn Model.send_reading(self, message: [u8]) -> List<Seen> {
+  if message.size > @settings.max_message_size { return [:refused("too_long")] }
+  [write(concat([[0xf5], message]))]
+}
+
+pub fn Model.send_command(edit self, message: [u8]) -> List<Seen> {
+  if message.size > @settings.max_message_size { return [:refused("too_long")] }
+  if @queue.size == @settings.queue_size { return [:refused("queue_full")] }
+  @queue.push((@next_number, copy message))
+  @next_number += 1
+  var seen: List<Seen> = if @try_times.is_empty() { [@next_try()] } else { [] }
+  seen.push(:numbered(@next_number - 1))
+  seen
+}
+
+pub fn Model.advance(edit self, elapsed_ms: Int) -> List<Seen> {
+  @now += elapsed_ms
+  last_try = @try_times.last() else return []
+  if @now < last_try + @settings.wait_ms { return [] }
+  if @try_times.size < @settings.tries {
+    @counts.resends += 1
+    return [@next_try()]
+  }
+
+  var seen: List<Seen> = [:outcome(@queue[0].0, :unconfirmed)]
+  for (number, _) in @queue[1..] { seen.push(:outcome(number, :unsent)) }
+  @queue = []
+  @try_times = []
+  seen
+}
+
+pub fn Model.feed(edit self, fragment: [u8]) -> List<Seen> {
+  stream = concat([@unfinished, fragment])
+  @unfinished = copy stream[(stream.find_last(0) else -1) + 1..]
+  var seen = List<Seen>()
+  for verdict in plain.verdicts(stream, @settings.max_message_size + 13) {
+    match verdict {
+      :message(bytes) => seen.append(@receive(bytes))
+      :malformed => @counts.malformed += 1
+      :too_long => @counts.too_long += 1
+      :bad_checksum => @counts.bad_checksum += 1
+    }
+  }
+
+  seen
+}
+
+fn Model.receive(edit self, bytes: [u8]) -> List<Seen> {
+  kind = bytes.first()
+  if kind == 0xf5 {
+    if bytes.size - 1 <= @settings.max_message_size { return [:reading(copy bytes[1..])] }
+    @counts.too_long += 1
+  } else if kind == 0xf6 and bytes.size >= 13 {
+    confirmation = write(concat([[0xf7], bytes[1..13]]))
+    if not @handed_ids.has(copy bytes[1..13]) {
+      @handed_ids.push(copy bytes[1..13])
+      return [:command(copy bytes[13..]), confirmation]
+    }
+
+    @counts.repeats += 1
+    return [confirmation]
+  } else if kind == 0xf7 and bytes.size == 13 {
+    if @queue.is_empty() or bytes[1..] != @oldest_id() { return [] }
+    confirmed: Seen = :outcome(@queue.remove(0).0, :confirmed)
+    @try_times = []
+    return if @queue.is_empty() { [confirmed] } else { [confirmed, @next_try()] }
+  } else {
+    @counts.strays += 1
+  }
+
+  []
+}
+
+fn Model.next_try(edit self) -> Seen {
+  @try_times.push(@now)
+  write(concat([[0xf6], @oldest_id(), @queue[0].1]))
+}
+
+fn Model.oldest_id(self) -> List<u8> {
+  concat([@settings.run.le_bytes(), u64(@queue[0].0).le_bytes()])
+}
+
+fn write(bytes: [u8]) -> Seen { :write(concat([[0], plain.frame(bytes)])) }
