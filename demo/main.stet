@@ -1,11 +1,15 @@
-// Watches a firing over a crackling lead, and then times a clean lead and a noisy one.
+// Watches a firing over a crackling lead, and then times a clean lead and a noisy one. Last, two
+// links send commands and readings both ways over the noisy lead.
 import cli
+import link { Outcome }
+import ./exchange
 import ./kiln
 import ./trial { Report, Trial }
 
 // Sends a simulated kiln's messages down a simulated serial lead.
 data Options {
   messages: u32 = 5_000_000,  // how many to time on each lead
+  commands: u32 = 100_000,    // how many each link sends
   noise: Percent = 5,         // the percentage of frames that the noisy lead damages
   seed: Int = 1,              // chooses the damage and the fragments
 }
@@ -24,7 +28,13 @@ fn main() -> u8 {
   print_firing(Trial.new(fault_chance, options.seed))
   clean = time_trial("A clean lead", Trial.new(0.0, options.seed), options.messages)
   noisy = time_trial("A noisy lead", Trial.new(fault_chance, options.seed), options.messages)
-  if [clean, noisy].all(report => report.wrong == 0 and report.missed == 0) { 0 } else { 1 }
+  (at_controller, at_kiln) = exchange.run(options.commands, fault_chance, options.seed)
+  print_link("The controller's link", at_controller)
+  print_link("The kiln's link", at_kiln)
+
+  frames_held = [clean, noisy].all(report => report.wrong == 0 and report.missed == 0)
+  links_held = at_controller.ledger.breaches.is_empty() and at_kiln.ledger.breaches.is_empty()
+  if frames_held and links_held { 0 } else { 1 }
 }
 
 // Prints each command that gets through, and the first reading of each hour.
@@ -62,6 +72,24 @@ fn time_trial(title: Str, take trial: Trial, messages: u32) -> Report {
   print_count(report.wrong, "delivered wrong")
   print_count(report.missed, "missed, though intact after a delimiter")
   report
+}
+
+fn print_link(title: Str, report: exchange.Report) {
+  ledger = report.ledger
+  commands = ledger.commands_given.with_commas()
+  readings = ledger.readings_given.with_commas()
+  Console.print("\n{title}: {commands} commands and {readings} readings over the noisy lead")
+  for outcome in Outcome.all {
+    print_count(ledger.outcomes.count(each => each == outcome), outcome.name)
+  }
+
+  print_count(report.counts.resends, "resends")
+  print_count(ledger.readings_handed, "readings got through")
+  print_count(report.counts.repeats, "repeats received")
+  print_count(report.counts.strays, "strays received")
+  print_count(report.counts.dropped(), "frames dropped")
+  print_count(ledger.breaches.size, "rules broken")
+  for breach in ledger.breaches { Console.print("  BROKEN: {breach.title}") }
 }
 
 fn print_count(count: Int, label: Str) {
