@@ -1,0 +1,58 @@
+// Fills a link's queue with commands of 16 MB, and another's with a million small ones. Each queue
+// is confirmed in order, and then filled again and abandoned.
+import link { Event, Link, Outcome, Settings }
+import random
+
+type Log { written: List<u8> = [], handed: Size = 0, outcomes: List<Outcome> = [] }
+
+fn main() {
+  var rng = random.new(1)
+  check(List.filled(16 << 20, u8(7)), queue_size: 3)
+  check(rng.bytes(16 << 20), queue_size: 3)
+  check("hold", queue_size: 1_000_000)
+}
+
+fn check(message: [u8], queue_size: Size) {
+  settings = Settings { max_message_size: message.size, queue_size, wait_ms: 1, tries: 1, run: 1 }
+  var a = Link.new(settings), b = Link.new(settings), log = Log {}
+  a.send_reading(message, event => log.note(event, message))
+  for _ in 0..queue_size {
+    _ = a.send_command(message, event => log.note(event, message))
+  }
+
+  for _ in 0..queue_size {
+    carry(edit b, edit log, message)
+    carry(edit a, edit log, message)
+  }
+
+  for _ in 0..queue_size {
+    _ = a.send_command(message, event => log.note(event, message))
+  }
+
+  a.advance(1, event => log.note(event, message))
+
+  var expected = List.filled(queue_size, Outcome.confirmed)
+  expected.push(:unconfirmed)
+  expected.grow_by(queue_size - 1, :unsent)
+  if log.outcomes != expected { panic("a command had the wrong outcome") }
+  if log.handed != queue_size + 1 { panic("a message was lost or repeated") }
+}
+
+fn carry(edit receiver: Link, edit log: Log, message: [u8]) {
+  bytes = replace(edit log.written, [])
+  for fragment in bytes.chunks(4093) { receiver.feed(fragment, event => log.note(event, message)) }
+}
+
+fn Log.note(edit self, event: Event, message: [u8]) {
+  match event {
+    :write(bytes) => @written.extend(bytes)
+    :reading(received) | :command(received) => {
+      if received != message { panic("the message changed") }
+      @handed += 1
+    }
+    :outcome(number, outcome) => {
+      @outcomes.push(outcome)
+      if number != @outcomes.size { panic("an outcome was out of order") }
+    }
+  }
+}
