@@ -56,15 +56,18 @@ pub type Event =
   | command([u8])
   | outcome(number: Size, outcome: Outcome)  // What became of one of this end's commands.
 
+// `too_long` is the sum of two counts, each of which fits in a Size.
+pub type Count = Int where 0 <= it <= 1 << 57
+
 pub data Counts {
-  resends: Int = 0,  // Tries after a command's first.
-  repeats: Int = 0,  // Commands that arrived again, and weren't handed over.
-  strays: Int = 0,   // Intact frames that weren't in the link's format.
+  resends: Count = 0,  // Tries after a command's first.
+  repeats: Count = 0,  // Commands that arrived again, and weren't handed over.
+  strays: Count = 0,   // Intact frames that weren't in the link's format.
 
   // Dropped frames, as a Decoder counts them.
-  malformed: Int = 0,
-  too_long: Int = 0,
-  bad_checksum: Int = 0,
+  malformed: Count = 0,
+  too_long: Count = 0,
+  bad_checksum: Count = 0,
 }
 
 pub fn Counts.dropped(self) -> Int { @malformed + @too_long + @bad_checksum }
@@ -136,7 +139,11 @@ fn perform(action: Action, edit buffer: [u8], handle: fn(Event)) {
 // delimiter, so that any crackle before it is dropped by itself.
 fn encode(outgoing: Packet, edit buffer: [u8]) -> Size {
   size = outgoing.size()
+  if size >= buffer.size { out_of_room() }
   buffer[0] = framer.delimiter
   outgoing.store(edit buffer[1..1 + size])
-  1 + (framer.encode(edit buffer[1..], size) catch _ { panic("any packet has room") })
+  1 + (framer.encode(edit buffer[1..], size) catch _ { out_of_room() })
 }
+
+// `Link.new` makes room for the largest packet, and proved.stet shows that this is never called.
+fn out_of_room() -> never { panic("the buffer has room for any packet") }

@@ -1,6 +1,8 @@
 // This file is only here for its proofs, and the package's users can't import it.
 import ./framer { Counts, Decoder }
 import ./laws
+import ./link { Link, Milliseconds }
+import ./protocol
 import ./wire
 
 // On `feed` itself, these claims would bind each user's `deliver` too, which then couldn't print or
@@ -99,4 +101,30 @@ pub fn send_amid_noise(
   stream.extend(after)
   proof laws.intact_frame_gets_through(before, message, after, limit)
   receive(stream, fragment_sizes, limit)
+}
+
+// These are here for the same reason as `feed_and_discard`.
+pub fn feed_link(edit end: Link, fragment: [u8]) {
+  claim never allocates
+  claim terminates
+  claim never panics except [framer.count_frame, protocol.count]
+
+  end.feed(fragment, _ => {})
+}
+
+pub fn advance_link(edit end: Link, elapsed_ms: Milliseconds) {
+  claim never allocates
+  claim terminates
+  claim never panics except [protocol.count]
+
+  end.advance(elapsed_ms, _ => {})
+}
+
+pub fn send_by_link(edit end: Link, message: [u8]) {
+  claim never allocates
+  claim terminates
+  claim never panics except [protocol.count]
+
+  end.send_reading(message, _ => {})
+  _ = end.send_command(message, _ => {})
 }
