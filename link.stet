@@ -10,6 +10,7 @@ must only panic explicitly
 import ./framer { Decoder }
 import ./packet { Packet }
 import ./protocol { Action, Protocol }
+import ./wire
 
 pub type Milliseconds = Int where it >= 0
 
@@ -78,6 +79,8 @@ pub unique type Link { protocol: Protocol, decoder: Decoder, buffer: List<u8> }
 
 // This is the only call that allocates.
 pub fn Link.new(settings: Settings) -> Link fails BadSetting {
+  claim fails == (settings.queue_size == 0 or settings.wait_ms == 0 or settings.tries == 0)
+
   if settings.queue_size == 0 { fail :zero_queue_size }
   if settings.wait_ms == 0 { fail :zero_wait }
   if settings.tries == 0 { fail :zero_tries }
@@ -138,6 +141,9 @@ fn perform(action: Action, edit buffer: [u8], handle: fn(Event)) {
 // Puts the bytes for the lead at the buffer's start, and returns their size. The frame follows a
 // delimiter, so that any crackle before it is dropped by itself.
 fn encode(outgoing: Packet, edit buffer: [u8]) -> Size {
+  claim result <= buffer.size and buffer[..result] == [0] + wire.frame(outgoing.spelling())
+  claim if outgoing is :reading(message) and message.size == 8 { result <= 16 }
+
   size = outgoing.size()
   if size >= buffer.size { out_of_room() }
   buffer[0] = framer.delimiter

@@ -28,9 +28,21 @@ pub fn Packet.size(self) -> Int {
   }
 }
 
+// The layout above, for claims.
+pub spec fn Packet.spelling(self) -> [u8] {
+  match self {
+    :reading(message) => [0xf5] + message
+    :command(id, message) => [0xf6] + id.spelling() + message
+    :confirmation(id) => [0xf7] + id.spelling()
+  }
+}
+
+spec fn Id.spelling(self) -> [u8] { @run.le_bytes()[..] + @number.le_bytes()[..] }
+
 // Fills `bytes` with the packet.
 pub fn Packet.store(self, edit bytes: [u8]) {
   require bytes.size == @size()
+  claim bytes == @spelling()
 
   match self {
     :reading(message) => {
@@ -47,6 +59,9 @@ pub fn Packet.store(self, edit bytes: [u8]) {
 
 // Returns none if the bytes aren't in the link's format.
 pub fn parse(bytes: [u8]) -> Packet? {
+  // Every packet reads back as itself, and nothing else reads as one.
+  claim every each: Packet { (result == some(each)) == (bytes == each.spelling()) }
+
   match try bytes.first() {
     packet.reading_kind => :reading(bytes[1..])
     packet.command_kind if bytes.size >= header_size =>
@@ -58,6 +73,7 @@ pub fn parse(bytes: [u8]) -> Packet? {
 
 fn store_header(edit bytes: [u8], kind: u8, id: Id) {
   require bytes.size >= header_size
+  claim bytes[..header_size] == [kind] + id.spelling()
 
   bytes[0] = kind
   bytes.store_le32(1, id.run)
