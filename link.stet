@@ -108,7 +108,7 @@ pub fn Link.send_command(edit self, message: [u8], handle: fn(Event)) -> Size fa
 // Takes the next bytes from the lead.
 pub fn Link.feed(edit self, fragment: [u8], handle: fn(Event)) {
   @decoder.feed(fragment, bytes => {
-    @protocol.receive(bytes, action => perform(action, edit @buffer, handle))
+    @protocol.receive(packet.parse(bytes), action => perform(action, edit @buffer, handle))
   })
 }
 

@@ -12,13 +12,13 @@ pub type Protocol {
   pub readonly settings: Settings,
 
   // The commands that have no outcome yet. The oldest is on its way.
-  queue: Ring,
-  given: Size = 0,  // This is also the newest command's number.
-  tries_made: Size = 0,
-  wait_left_ms: Milliseconds = 0,
+  pub readonly queue: Ring,
+  pub readonly given: Size = 0,  // This is also the newest command's number.
+  pub readonly tries_made: Size = 0,
+  pub readonly wait_left_ms: Milliseconds = 0,
 
   // The lead keeps its order, and a sender never goes back, so only this command can come again.
-  last_handed: Id? = none,
+  pub readonly last_handed: Id? = none,
 
   pub readonly resends: Size = 0,
   pub readonly repeats: Size = 0,
@@ -28,6 +28,7 @@ pub type Protocol {
   pub readonly too_long: Size = 0,
 }
   claim @queue.size <= @given and @queue.max_message_size == @settings.max_message_size
+  claim @queue.capacity() == @settings.queue_size
 
 pub spec fn Protocol.max_packet_size(self) -> Int {
   @settings.max_message_size + packet.header_size
@@ -54,9 +55,9 @@ pub fn Protocol.send_command(edit self, message: [u8], act: fn(Action)) -> Size 
   @given
 }
 
-// Takes the contents of an intact frame.
-pub fn Protocol.receive(edit self, bytes: [u8], act: fn(Action)) {
-  match packet.parse(bytes) {
+// Takes what was in an intact frame, which is none for a stray.
+pub fn Protocol.receive(edit self, incoming: Packet?, act: fn(Action)) {
+  match incoming {
     none => count(edit @strays)
     some(:reading(message) | :command(_, message)) if @is_too_long(message) => count(edit @too_long)
     some(:reading(message)) => act(:tell(:reading(message)))

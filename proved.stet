@@ -2,6 +2,7 @@
 import ./framer { Counts, Decoder }
 import ./laws
 import ./link { Link, Milliseconds }
+import ./link_calls
 import ./protocol
 import ./wire
 

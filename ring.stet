@@ -12,8 +12,18 @@ pub type Ring {
 } where first < slots.size and size <= slots.size
   claim every slot in @slots { slot.bytes.size == @max_message_size }
 
+pub spec fn Ring.capacity(self) -> Int { @slots.size }
+
+// The oldest is first.
+pub spec fn Ring.messages(self) -> [List<u8>] {
+  claim result.size == @size
+
+  (@slots[@first..] + @slots[..@first])[..@size].map(slot => slot.bytes[..slot.size])
+}
+
 pub fn Ring.new(capacity: Size, max_message_size: Size) -> Ring {
   require capacity > 0
+  claim result.messages() == [] and result.capacity() == capacity
 
   slots = List.filled_by(capacity, _ => Slot { bytes: List.filled(max_message_size, u8(0)) })
   Ring { max_message_size, slots }
@@ -24,6 +34,7 @@ pub fn Ring.is_full(self) -> Bool { @size == @slots.size }
 // The oldest message is at 0.
 pub fn Ring.message(self, index: Size) -> [u8] {
   require index < @size
+  claim result == @messages()[index]
 
   slot = @slots[@slot_of(index)]
   slot.bytes[..slot.size]
@@ -31,6 +42,7 @@ pub fn Ring.message(self, index: Size) -> [u8] {
 
 pub fn Ring.push(edit self, message: [u8]) {
   require not @is_full(), message.size <= @max_message_size
+  claim @messages() == (old self).messages() + [message]
 
   edit slot = @slots[@slot_of(@size)]
   slot.bytes[..message.size].copy_from(message)
@@ -40,6 +52,7 @@ pub fn Ring.push(edit self, message: [u8]) {
 
 pub fn Ring.remove_oldest(edit self) {
   require @size > 0
+  claim @messages() == (old self).messages()[1..]
 
   @first = @slot_of(1)
   @size -= 1

@@ -1,0 +1,155 @@
+// This file is only here for its proofs. It says what each of a link's calls does, in terms of what
+// a real closure is given.
+import ./link { Milliseconds, Outcome }
+import ./packet { Id, Packet }
+import ./protocol { Action, Protocol }
+
+pub data Command { id: Id, message: List<u8> }
+pub data Report { number: Size, outcome: Outcome }
+
+// All that one call sent, and all that it told the program.
+pub data Did {
+  sent_readings: List<List<u8>> = [],
+  tries: List<Command> = [],
+  confirmations: List<Id> = [],
+  handed_readings: List<List<u8>> = [],
+  handed_commands: List<List<u8>> = [],
+  reports: List<Report> = [],
+}
+
+fn Did.note(edit self, action: Action) {
+  match action {
+    :send(:reading(message)) => @sent_readings.push(copy message)
+    :send(:command(id, message)) => @tries.push(Command { id, message: copy message })
+    :send(:confirmation(id)) => @confirmations.push(id)
+    :tell(:reading(message)) => @handed_readings.push(copy message)
+    :tell(:command(message)) => @handed_commands.push(copy message)
+    :tell(:outcome(number, outcome)) => @reports.push(Report { number, outcome })
+    :tell(:write(_)) => panic("only link.stet writes bytes")
+  }
+}
+
+// How many commands have had their outcomes.
+pub spec fn finished(end: Protocol) -> Int { end.given - end.queue.size }
+
+// The oldest command has just gone out, and nothing else has. A whole wait is left.
+pub spec fn has_tried(end: Protocol, did: Did, try_number: Int) -> Bool {
+  end.queue.size > 0
+    and did.tries.size == 1
+    and did.tries[0].id.run == end.settings.run
+    and did.tries[0].id.number == finished(end) + 1
+    and did.tries[0].message == end.queue.messages()[0]
+    and end.tries_made == try_number
+    and end.wait_left_ms == end.settings.wait_ms
+}
+
+pub spec fn has_same_commands(end: Protocol, before: Protocol) -> Bool {
+  end.given == before.given and end.queue.messages() == before.queue.messages()
+}
+
+pub spec fn has_same_wait(end: Protocol, before: Protocol) -> Bool {
+  end.tries_made == before.tries_made and end.wait_left_ms == before.wait_left_ms
+}
+
+pub fn send_reading(end: Protocol, message: [u8], edit did: Did) {
+  require did == Did {}
+  claim if message.size > end.settings.max_message_size { fails :too_long } else { succeeds }
+  claim did == if succeeds { Did { sent_readings: [message] } } else { Did {} }
+
+  end.send_reading(message, action => did.note(action))
+}
+
+pub fn send_command(edit end: Protocol, message: [u8], edit did: Did) -> Size {
+  require did == Did {}
+  spec before = old end
+  claim if message.size > before.settings.max_message_size {
+    fails :too_long
+  } else if before.queue.size == before.settings.queue_size {
+    fails :queue_full
+  } else {
+    succeeds
+  }
+
+  claim if fails { identical(end, before) and did == Did {} }
+  claim if succeeds {
+    result == end.given == before.given + 1
+      and end.queue.messages() == before.queue.messages() + [message]
+      and if before.queue.size == 0 {
+        has_tried(end, did, 1)
+      } else {
+        did.tries == [] and has_same_wait(end, before)
+      }
+  }
+
+  claim did == Did { tries: did.tries }
+  claim end.settings == before.settings and end.last_handed == before.last_handed
+
+  end.send_command(message, action => did.note(action))
+}
+
+pub fn advance(edit end: Protocol, elapsed_ms: Milliseconds) -> Did {
+  spec before = old end
+  claim if before.queue.size == 0 {
+    result == Did {} and identical(end, before)
+  } else if elapsed_ms < before.wait_left_ms {
+    result == Did {}
+      and has_same_commands(end, before)
+      and end.tries_made == before.tries_made
+      and end.wait_left_ms == before.wait_left_ms - elapsed_ms
+  } else if before.tries_made < before.settings.tries {
+    has_tried(end, result, before.tries_made + 1)
+      and has_same_commands(end, before)
+      and result.reports == []
+  } else {
+    end.queue.size == 0 and result.tries == [] and result.reports.size == before.queue.size
+  }
+
+  claim every i, report in result.reports {
+    report.number == finished(before) + 1 + i
+      and report.outcome == if i == 0 { Outcome.unconfirmed } else { Outcome.unsent }
+  }
+
+  claim result == Did { tries: result.tries, reports: result.reports }
+  claim end.given == before.given
+  claim end.settings == before.settings and end.last_handed == before.last_handed
+
+  var did = Did {}
+  end.advance(elapsed_ms, action => did.note(action))
+  did
+}
+
+pub fn receive(edit end: Protocol, incoming: Packet?) -> Did {
+  spec before = old end
+  spec limit = before.settings.max_message_size
+  spec is_confirmed = incoming is some(:confirmation(id))
+    and before.queue.size > 0
+    and id.run == before.settings.run
+    and id.number == finished(before) + 1
+
+  claim match incoming {
+    some(:reading(message)) if message.size <= limit => result == Did { handed_readings: [message] }
+    some(:command(id, message)) if message.size <= limit => {
+      result.confirmations == [id]
+        and result.handed_commands == (if before.last_handed == id { [] } else { [message] })
+        and result == Did { confirmations: [id], handed_commands: result.handed_commands }
+    }
+    some(:confirmation(_)) if is_confirmed => {
+      result == Did { tries: result.tries, reports: result.reports }
+        and result.reports.size == 1
+        and result.reports[0].number == finished(before) + 1
+        and result.reports[0].outcome is :confirmed
+        and end.queue.messages() == before.queue.messages()[1..]
+        and if end.queue.size > 0 { has_tried(end, result, 1) } else { result.tries == [] }
+    }
+    some(:confirmation(_)) => result == Did {} and identical(end, before)
+    else => result == Did {}
+  }
+
+  claim is_confirmed or (has_same_commands(end, before) and has_same_wait(end, before))
+  claim end.last_handed == if result.confirmations is [id] { some(id) } else { before.last_handed }
+  claim end.settings == before.settings and end.given == before.given
+
+  var did = Did {}
+  end.receive(incoming, action => did.note(action))
+  did
+}
