@@ -2,7 +2,7 @@
 import ./framer { Counts, Decoder }
 import ./laws
 import ./link { Link, Milliseconds }
-import ./link_calls
+import ./link_history
 import ./protocol
 import ./wire
 

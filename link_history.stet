@@ -1,0 +1,182 @@
+// This file is only here for its proofs. It joins two real Protocols by a lead that may lose and
+// delay any packet, and proves the rules for one end's commands after any series of steps. The
+// other end's commands are the same case, with the names swapped.
+import ./link { Milliseconds, Outcome, Settings }
+import ./link_calls { Command, Did, finished }
+import ./packet { Id, Packet }
+import ./protocol { Protocol }
+
+data Fate { id: Id, outcome: Outcome }
+
+// All that has happened, over every run of both ends.
+data Log {
+  runs: Map<u32, Size>,  // How many of the sender's runs came before each.
+  given: Map<Id, List<u8>> = Map(),
+  tries: List<Command> = [],
+  handed: List<Command> = [],  // Each has the id of the try that brought it.
+  confirmations: List<Id> = [],
+  fates: List<Fate> = [],
+}
+
+pub type History {
+  sender: Protocol,
+  receiver: Protocol,
+  log: Log,
+  tries_passed: Size = 0,       // This many have arrived or been lost.
+  handed_before_run: Size = 0,  // This many went to the receiver's earlier runs.
+}
+  // No command is handed over changed.
+  claim every command in @log.handed { @log.given.get(command.id) == some(command.message) }
+
+  // None is handed over out of order, or twice, to one run of the receiver.
+  claim every i in @handed_before_run..@log.handed.size {
+    every j in i + 1..@log.handed.size {
+      is_before(@log.runs, @log.handed[i].id, @log.handed[j].id)
+    }
+  }
+
+  // A confirmed command was handed over, and an unsent one never is.
+  claim every fate in @log.fates {
+    if fate.outcome is :confirmed { @log.has_handed(fate.id) }
+  }
+
+  claim every fate in @log.fates {
+    if fate.outcome is :unsent { not @log.has_handed(fate.id) }
+  }
+
+  // The rest say why those go on holding.
+  claim @log.fits_sender(@sender)
+  claim @log.fits_lead(@tries_passed)
+  claim @handed_before_run <= @log.handed.size
+    and @receiver.last_handed
+      == if @handed_before_run < @log.handed.size {
+        some(@log.handed[@log.handed.size - 1].id)
+      } else {
+        none
+      }
+
+// The first command was given before the second.
+spec fn is_before(runs: Map<u32, Size>, first: Id, second: Id) -> Bool {
+  if first.run == second.run { return first.number < second.number }
+  runs.get(first.run) is some(earlier) and runs.get(second.run) is some(later) and earlier < later
+}
+
+spec fn Log.has_handed(self, id: Id) -> Bool {
+  any command in @handed { command.id == id }
+}
+
+// The id is from an earlier run, or is among the first `count` of the sender's own.
+spec fn Log.is_within(self, id: Id, sender: Protocol, count: Int) -> Bool {
+  @runs.has(id.run) and (id.run != sender.settings.run or id.number <= count)
+}
+
+spec fn Log.fits_sender(self, sender: Protocol) -> Bool {
+  run = sender.settings.run
+  @runs.get(run) == some(@runs.size - 1)
+    and (every other, place in @runs { other == run or place < @runs.size - 1 })
+    and (every id, _ in @given { @is_within(id, sender, sender.given) })
+    and (every i, message in sender.queue.messages() {
+      @given.get(Id { run, number: u64(finished(sender) + 1 + i) }) == some(message)
+    })
+    and (every attempt in @tries {
+      @is_within(attempt.id, sender, min(finished(sender) + 1, sender.given))
+    })
+    and (every fate in @fates { @is_within(fate.id, sender, finished(sender)) })
+}
+
+spec fn Log.fits_lead(self, tries_passed: Int) -> Bool {
+  0 <= tries_passed <= @tries.size
+    and (every attempt in @tries { @given.get(attempt.id) == some(attempt.message) })
+    and (every i in 0..@tries.size {
+      every j in i..@tries.size {
+        @tries[i].id == @tries[j].id or is_before(@runs, @tries[i].id, @tries[j].id)
+      }
+    })
+    and (every fate in @fates {
+      if fate.outcome is :unsent {
+        every attempt in @tries { attempt.id != fate.id }
+      }
+    })
+    and (every command in @handed {
+      any i in 0..tries_passed { @tries[i].id == command.id }
+    })
+    and (every id in @confirmations { @has_handed(id) })
+}
+
+fn Log.note_sender(edit self, run: u32, did: Did) {
+  @tries.extend(did.tries)
+  @fates.append(did.reports.map(report => Fate {
+    id: Id { run, number: u64(report.number) },
+    outcome: report.outcome,
+  }))
+}
+
+pub fn History.new(sender: Settings, receiver: Settings) -> History {
+  require sender.queue_size > 0, receiver.queue_size > 0
+
+  var runs = Map<u32, Size>()
+  runs[sender.run] = 0
+  History { sender: Protocol.new(sender), receiver: Protocol.new(receiver), log: Log { runs } }
+}
+
+pub fn History.give_command(edit self, message: [u8]) {
+  var did = Did {}
+  number = link_calls.send_command(edit @sender, message, edit did)
+  @log.given[Id { run: @sender.settings.run, number: u64(number) }] = copy message
+  @log.note_sender(@sender.settings.run, did)
+}
+
+pub fn History.pass_time(edit self, elapsed_ms: Milliseconds) {
+  did = link_calls.advance(edit @sender, elapsed_ms)
+  @log.note_sender(@sender.settings.run, did)
+}
+
+// The next try arrives, after some have been lost.
+pub fn History.carry_try(edit self, lost: Size) {
+  require @tries_passed + lost < @log.tries.size
+
+  attempt = @log.tries[@tries_passed + lost]
+  @tries_passed += lost + 1
+  did = link_calls.receive(edit @receiver, :command(attempt.id, attempt.message))
+  @log.handed.append(did.handed_commands.map(message => Command { id: attempt.id, message }))
+  @log.confirmations.extend(did.confirmations)
+}
+
+// The sender hears any confirmation that was ever written, or anything that isn't a confirmation.
+pub fn History.carry_back(edit self, incoming: Packet?) {
+  require if incoming is some(:confirmation(id)) { @log.confirmations.has(id) }
+
+  did = link_calls.receive(edit @sender, incoming)
+  @log.note_sender(@sender.settings.run, did)
+}
+
+pub fn History.restart_sender(edit self, settings: Settings) {
+  require settings.queue_size > 0, not @log.runs.has(settings.run)
+
+  earlier_runs = @log.runs.size
+  @log.runs[settings.run] = earlier_runs
+  @sender = Protocol.new(settings)
+}
+
+pub fn History.restart_receiver(edit self, settings: Settings) {
+  require settings.queue_size > 0
+
+  @handed_before_run = @log.handed.size
+  @receiver = Protocol.new(settings)
+}
+
+// The receiver's other calls hand over no command, and confirm none.
+pub fn History.give_receiver_command(edit self, message: [u8]) {
+  var did = Did {}
+  _ = link_calls.send_command(edit @receiver, message, edit did)
+}
+
+pub fn History.pass_receiver_time(edit self, elapsed_ms: Milliseconds) {
+  _ = link_calls.advance(edit @receiver, elapsed_ms)
+}
+
+pub fn History.carry_other(edit self, incoming: Packet?) {
+  require incoming is not some(:command(_, _))
+
+  _ = link_calls.receive(edit @receiver, incoming)
+}
