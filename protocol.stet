@@ -83,7 +83,7 @@ pub fn Protocol.advance(edit self, elapsed_ms: Milliseconds, act: fn(Action)) {
     @try_oldest(@tries_made + 1, act)
   } else {
     @finish_oldest(:unconfirmed, act)
-    while @queue.size > 0 { @finish_oldest(:unsent, act) }
+    for _ in 0..@queue.size { @finish_oldest(:unsent, act) }
   }
 }
 
