@@ -1,6 +1,8 @@
 # framer
 Tells a program where each message begins and ends on a noisy serial line, such as a pottery kiln's lead. It appends a checksum, removes every zero by consistent-overhead byte stuffing (COBS), and ends the frame with a zero. Encoding happens in your buffer, and the decoder takes whatever fragments arrive. Neither allocates for a frame.
 
+On top of that, a [link](#the-link) gets each command through once, or says that it failed.
+
 Add the package with `stet add PATH/TO/THIS/FOLDER kiln/framer`, and then:
 
 ```stet
@@ -39,14 +41,91 @@ Noise with no zero after it spoils the next frame. Extra zeros are ignored, so a
 ## On the wire
 A frame is `COBS(message + checksum) + 0`. The checksum is the CRC-32C of `kiln` followed by the message, in four bytes, lowest first. Without that prefix, four zeros would pass as an empty message. For example, `11 00 22` is sent as `02 11 04 22 3c 19 02 5d 00`.
 
-Random damage should get past the checksum about once in four billion times. It's no defense against forgery, and nothing is sent again.
+Random damage should get past the checksum about once in four billion times. It's no defense against forgery, and plain framing sends nothing again.
+
+## The link
+Each end of a two-way lead has a link, and both can send. A *reading* goes out at once, and once only. A *command* is queued, and tried until it's confirmed or its tries run out. The lead may lose, damage, delay and chop up bytes, but mustn't reorder or echo them.
+
+```stet
+import kiln/framer/link { Event, Link, Settings }
+
+fn main() {
+  // A real program needs a new run number at each start, such as a count that it saves.
+  settings = Settings { max_message_size: 32, queue_size: 3, wait_ms: 100, tries: 3, run: 1 }
+  var controller = Link.new(settings), to_kiln = List<u8>()
+  var kiln = Link.new(settings), to_controller = List<u8>()
+
+  // The first try is lost, so another goes out when its wait is over.
+  _ = controller.send_command("hold", event => handle(event, edit to_kiln))
+  to_kiln.clear()
+  controller.advance(100, event => handle(event, edit to_kiln))
+
+  kiln.feed(to_kiln, event => handle(event, edit to_controller))  // command: hold
+  kiln.send_reading("1222 C", event => handle(event, edit to_controller))
+  controller.feed(to_controller, event => handle(event, edit to_kiln))
+  // command 1 is confirmed
+  // reading: 1222 C
+}
+
+fn handle(event: Event, edit lead: List<u8>) {
+  match event {
+    :write(bytes) => lead.extend(bytes)
+    :reading(message) => Console.print("reading: {message.utf8_lossy()}")
+    :command(message) => Console.print("command: {message.utf8_lossy()}")
+    :outcome(number, outcome) => Console.print("command {number} is {outcome.name}")
+  }
+}
+```
+
+| Call | What it does |
+|-|-|
+| `Link.new(settings)` | Allocates all that the link will need. Fails with a `BadSetting` if the queue size, the wait or the tries is zero. |
+| `link.send_reading(message, handle)` | Writes a reading, even while commands wait. Fails with `:too_long` if it's over the limit. |
+| `link.send_command(message, handle)` | Copies a command into the queue, and returns its number, from 1. Fails with `:too_long`, or else `:queue_full`, and then changes nothing. |
+| `link.feed(fragment, handle)` | Takes bytes from the lead. It hands over each message, confirms each command, and takes in confirmations. |
+| `link.advance(elapsed_ms, handle)` | Says how much time has passed since the last `advance`. If a whole wait has passed since a try, it writes one more or gives up. |
+| `link.counts()` | The `resends`, `repeats` and `strays`, and the frames that were `malformed`, `too_long` or had a `bad_checksum`. `dropped()` adds up the last three. |
+
+`handle` is given each `Event`. Its bytes are only lent, and it has to catch its own failures. It can't call the link, so to answer a message, keep it until the call returns.
+
+The link reads no clock, and counts all of an `advance` against the try that's waiting. So call it often, or at least just before each `send_command` and `feed`. Make the wait longer than a round trip, including any readings that are ahead on the lead.
+
+Only the oldest command is on its way, and it takes a place in the queue too. Each gets one outcome, in order:
+
+| Outcome | When | Was it handed over? |
+|-|-|-|
+| `:confirmed` | Its confirmation arrived. The next command goes out at once. | Yes |
+| `:unconfirmed` | A whole wait passed after its last try. A late confirmation changes nothing. | Perhaps, and a slow lead may still bring it |
+| `:unsent` | It was queued behind an unconfirmed one, and is abandoned at that moment. | No |
+
+Commands that are given after that go out as usual. A message over the receiver's limit is dropped as too long and isn't confirmed, so give both ends the same limit.
+
+### Restarts and numbering
+Either end may start again, and the other just carries on. Each start needs a 32-bit run number that this end has never used, or its new commands could be taken for repeats, or confirmed by old confirmations. The two ends may have the same one.
+
+**A restarted receiver remembers nothing, so it may be handed a command that its earlier run had.** That happens if it restarts while the sender is still trying. Prefer commands that are safe to repeat, such as "ramp to 1222 C" and not "go up 10 C".
+
+Numbers are sent whole and never wrap, so no outage is too long. One run can be given 2^56 - 1 commands, and the next would panic, as a count does.
+
+### The link's bytes
+The link writes a zero and then a plain frame, so crackle on an idle lead is dropped by itself. The frame's message is one of these packets. A run has 4 bytes and a number has 8, lowest first.
+
+| Packet | Its bytes | On the lead | Example, for command 1 of run 7 |
+|-|-|-|-|
+| Reading | `f5`, message | 8 more than the message | `1222 C` is `00 0c f5 31 32 32 32 20 43 20 c7 78 b8 00` |
+| Command | `f6`, its sender's run, number, message | 20 more than the message | `hold` is `00 03 f6 07 01 01 02 01 01 01 01 01 01 01 09 68 6f 6c 64 40 08 be fa 00` |
+| Confirmation | `f7`, the command's run and number | 20 | `00 03 f7 07 01 01 02 01 01 01 01 01 01 01 05 7b ba 5d b6 00` |
+
+A packet of over 250 bytes may take 1 more for each further 254. Any other intact frame is a stray, unless it's longer than a command could be, and then it's too long. A plain frame that happens to hold a packet is taken for one, but no UTF-8 text does.
 
 ## The demo
     stet build demo/main.stet -o tmp/demo
     tmp/demo
-    tmp/demo --messages 1000000 --noise 50 --seed 7
+    tmp/demo --messages 1000000 --commands 1000 --noise 50 --seed 7
 
 A simulated kiln runs a glaze firing, over a lead that flips bits, loses bytes, shorts to zero and crackles. The demo charts the firing as it's heard, and then sends five million messages down a clean lead and a noisy one, checking each. Each lead takes about half a second, simulation included.
+
+Then a controller and a kiln each send 100,000 commands through a link, and a reading every 20 ms, over the noisy lead. The demo reports their outcomes and any rule that was broken, and exits with 1 if one was.
 
 ## Speed
 bench/stream.stet sends 100 million kiln messages, nine in ten of them readings of 8 to 16 bytes, in fragments of 1 to 256 bytes. On one core of a busy 2 GHz Xeon, encoding takes 36 ns a message and decoding 49 ns, which includes the caller's writing and reading it. The whole program needs under 0.5 MB. bench/main.stet times other sizes.
@@ -56,6 +135,7 @@ Messages of 8 to 16 bytes are the fastest, since each is stuffed or unstuffed in
 Putting that code under `has_vectors()` wouldn't help `stet run` here, where the answer is true. And in a program that adds this package, it's false in all but a verified build, so most users would lose the vector code.
 
 ## How sure it is
+### Plain framing
 wire.stet states the format, and what a receiver should make of any stream, in 80 lines that share no code with the package. The code is proved to do just that on every path, whatever the size of the message or the fragment. laws.stet proves what follows from the format, and proved.stet joins the two, from `encode` through to the decoder. proofs/ has the lemmas.
 
 **Proved**
@@ -78,3 +158,17 @@ wire.stet states the format, and what a receiver should make of any stream, in 8
 - That the built vector code gives the source's answers, on the processor that runs the tests. test/optimized.sh compares it with the plain versions at each message size up to 530, and on both sides of each limit where the path changes. test/stream.sh checks it on 100 million messages.
 - Messages of 16 MB, intact and damaged, in test/large.stet.
 - The demo.
+
+### Links
+protocol.stet has the link's rules, in terms of packets, and link.stet turns those into frames and back. link_calls.stet claims what each of the rules' calls does, and link_history.stet joins two ends by a lead.
+
+**Proved**
+- Over a lead that loses and delays whole packets, and through any restarts, no command is handed over changed, out of order, or twice to one run of the receiver. A confirmed command was handed over, and an unsent one never is.
+- Each call of the rules refuses, sends, hands over and reports just what's described above, and a refusal or a late confirmation changes nothing.
+- A packet is encoded as a zero and the frame of the bytes above, and an 8-byte reading takes at most 16. Those bytes read back as that packet, and no others do.
+- Once a link is made, no call allocates, loops forever or panics, whatever bytes it's fed, until a count or a command's number reaches 2^56. This leaves out what your `handle` does.
+
+**Only tested**
+- That link.stet joins those parts correctly, so that the first two points hold from bytes to events. two_ends.tests runs two links over a lead that damages, delays and chops up bytes, with restarts, and compares every call with the slow, plain link in plain_link.tests. Damage that passes the checksum can break those rules.
+- The order of different kinds of event within one call, and the counts.
+- Commands of 16 MB and a queue of a million, in test/large_link.stet.

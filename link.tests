@@ -1,3 +1,4 @@
+import codec
 import ./plain
 
 const usual = Settings { max_message_size: 32, queue_size: 3, wait_ms: 100, tries: 3, run: 7 }
@@ -61,6 +62,16 @@ test "zero is refused for the queue size, the wait or the tries, and allowed for
   expect Link.new(Settings { ..usual, wait_ms: 0 }) fails :zero_wait
   expect Link.new(Settings { ..usual, tries: 0 }) fails :zero_tries
   _ = Link.new(Settings { max_message_size: 0, queue_size: 1, wait_ms: 1, tries: 1, run: 0 })
+}
+
+test "README.md's bytes, which were worked out elsewhere" {
+  var a = End.new(), b = End.new()
+  a.reading("1222 C")
+  expect codec.hex(a.written()) == "000cf531323232204320c778b800"
+  _ = a.command("hold")
+  expect codec.hex(a.log.written) == "0003f6070101020101010101010109686f6c644008befa00"
+  b.feed(a.written())
+  expect codec.hex(b.written()) == "0003f70701010201010101010101057bba5db600"
 }
 
 test "a reading of 8 bytes takes 16 on the lead, and is handed over" (message: [u8; 8]) {
