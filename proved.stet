@@ -121,11 +121,26 @@ pub fn advance_link(edit end: Link, elapsed_ms: Milliseconds) {
   end.advance(elapsed_ms, _ => {})
 }
 
-pub fn send_by_link(edit end: Link, message: [u8]) {
+pub fn send_reading_by_link(edit end: Link, message: [u8]) {
+  claim never allocates
+  claim terminates
+  claim never panics
+
+  end.send_reading(message, _ => {})
+}
+
+pub fn send_command_by_link(edit end: Link, message: [u8]) -> Size {
   claim never allocates
   claim terminates
   claim never panics except [protocol.count]
 
-  end.send_reading(message, _ => {})
-  _ = end.send_command(message, _ => {})
+  end.send_command(message, _ => {})
+}
+
+pub fn count_link_drops(end: Link) -> Int {
+  claim never allocates
+  claim terminates
+  claim never panics
+
+  end.counts().dropped()
 }
