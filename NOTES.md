@@ -1,8 +1,7 @@
 # Notes
 
 ## Open questions about the spec
-- **Does a link have to tell every plain frame from its own?** Taken as no. An 8-byte reading in 16 bytes leaves one byte for its kind, so a plain message that happens to be in the link's format is taken for the link's. The kinds are bytes that no UTF-8 text has.
-- **What is an intact frame that isn't in the link's format, and is longer than any that the link would accept?** Taken as too long, and not a stray, since the link has no room to check it.
+- **Can an unconfirmed command be retried after the link has accepted a newer one?** Taken as no: it's refused as nothing to retry. The newer one was written at once, and a receiver only remembers its last command, so the older could be handed over out of order or twice, against rule 7. Allowing it would mean changing that rule.
 
 ## Rules that must always hold
 1. On a clean line, every message comes out exactly as it went in, once and in order, however the stream is chopped up.
@@ -13,7 +12,8 @@
 6. Encoding or decoding a frame allocates nothing.
 7. Short of damage that passes the checksum, a link hands over no command changed, out of order, or twice to one run of the receiver.
 8. With the same exception, a confirmed command was handed over, and an unsent one never is.
-9. Once made, a link allocates nothing, and no bytes from the lead can crash or hang it.
+9. Once made, a link allocates nothing, even for a retry, and no bytes from the lead can crash or hang it.
+10. A retried command has exactly the bytes and the number that it first had.
 
 ## Other rules
 ### Plain framing
@@ -34,11 +34,14 @@
 - A reading goes out at once and only once, even while commands wait. One of 8 bytes takes at most 16 on the lead.
 - Commands are copied into the queue and numbered from 1. Only the oldest is on its way, and it takes a place in the queue too.
 - A command's first try goes out at once. The next goes out when a whole wait has passed since the last, and time beyond that wait isn't carried over.
-- Each command gets one outcome, in order. It's *confirmed* when its confirmation arrives, *unconfirmed* a whole wait after its last try, or *unsent* at that moment if it was queued behind an unconfirmed one. Later commands go out as usual.
-- A confirmation of anything but the command that's on its way changes nothing, and isn't counted.
+- Each command gets one outcome each time that it's queued, in the queue's order. It's *confirmed* when its confirmation arrives, *unconfirmed* a whole wait after its last try, or *unsent* at that moment if it was queued behind an unconfirmed one. Later commands go out as usual.
+- A retry puts the command that was most recently unconfirmed in the queue again, and returns its number. It uses no new number. The command has all its tries and whole waits afresh, and each of those tries counts as a resend. Unsent commands stay abandoned.
+- A retry is refused as nothing to retry if no command has been unconfirmed in this run, or if the link has accepted a command or a retry since the latest was.
+- A confirmation of any try of the command that's on its way confirms it, even a try from before a retry. Any other confirmation changes nothing, and isn't counted or kept for a later retry.
 - The limit counts the program's own bytes. A message over it is refused as too long, and otherwise a command is refused if the queue is full. A refusal changes nothing, and uses no number.
 - A command is handed over and then confirmed, in the same call. A repeat is a command with the run and number of the last one that was handed over. It's confirmed again, but not handed over.
-- A message over the receiver's limit is dropped as too long, and isn't confirmed. An intact frame that isn't in the link's format is a stray.
+- A message over the receiver's limit is dropped as too long, and isn't confirmed. An intact frame that isn't in the link's format is a stray, unless it's longer than any that the link accepts, and then it's too long.
+- A plain frame that's in the link's format is taken for the link's.
 - Crackle on an idle lead doesn't spoil the link's next frame.
 - Either end may restart with a new run number. New commands are never taken for repeats, or confirmed by an earlier run's confirmations. A restarted receiver may be handed a command that its earlier run had.
 - Command numbers never wrap. Like a count, they panic at 2^56.
