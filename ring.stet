@@ -21,6 +21,9 @@ pub spec fn Ring.messages(self) -> [List<u8>] {
   (@slots[@first..] + @slots[..@first])[..@size].map(slot => slot.bytes[..slot.size])
 }
 
+// This is the oldest message, if there is one.
+pub spec fn Ring.in_first_slot(self) -> [u8] { @slots[@first].bytes[..@slots[@first].size] }
+
 pub fn Ring.new(capacity: Size, max_message_size: Size) -> Ring {
   require capacity > 0
   claim result.messages() == [] and result.capacity() == capacity
@@ -56,6 +59,22 @@ pub fn Ring.remove_oldest(edit self) {
 
   @first = @slot_of(1)
   @size -= 1
+}
+
+// The oldest message stays in its slot, until the next `push` writes over it.
+pub fn Ring.clear(edit self) {
+  require @size > 0
+  claim @messages() == [] and @in_first_slot() == (old self).messages()[0]
+
+  @size = 0
+}
+
+// Brings back the message that `clear` left, and none that were behind it.
+pub fn Ring.restore_oldest(edit self) {
+  require @size == 0
+  claim @size == 1 and @messages()[0] == (old self).in_first_slot()
+
+  @size = 1
 }
 
 fn Ring.slot_of(self, index: Size) -> Size {

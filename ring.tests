@@ -1,4 +1,4 @@
-type Step = push(List<u8>) | remove_oldest
+type Step = push(List<u8>) | remove_oldest | clear | clear_and_restore
 
 test "a ring agrees with a plain list" (capacity: u8, steps: List<Step>) {
   var ring = Ring.new(1 + capacity % 4, 5), model = List<List<u8>>()
@@ -11,6 +11,15 @@ test "a ring agrees with a plain list" (capacity: u8, steps: List<Step>) {
       :remove_oldest => if ring.size > 0 {
         ring.remove_oldest()
         _ = model.remove(0)
+      }
+      :clear => if ring.size > 0 {
+        ring.clear()
+        model.clear()
+      }
+      :clear_and_restore => if ring.size > 0 {
+        ring.clear()
+        ring.restore_oldest()
+        model.truncate(1)
       }
     }
 
