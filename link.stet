@@ -45,6 +45,12 @@ Refusal is Shown {
   }
 }
 
+pub data NothingToRetry {}
+
+NothingToRetry is Shown {
+  fn text(self) -> Text { "the link has nothing to retry" }
+}
+
 pub type Outcome =
   | confirmed    // It was handed over.
   | unconfirmed  // Its last try's wait ran out. It may have arrived, or may yet, or may never.
@@ -61,7 +67,7 @@ pub type Event =
 pub type Count = Int where 0 <= it <= 1 << 57
 
 pub data Counts {
-  resends: Count = 0,  // Tries after a command's first.
+  resends: Count = 0,  // Tries after a command's first, including all of a retry's.
   repeats: Count = 0,  // Commands that arrived again, and weren't handed over.
   strays: Count = 0,   // Intact frames that weren't in the link's format.
 
@@ -103,6 +109,12 @@ pub fn Link.send_reading(edit self, message: [u8], handle: fn(Event)) fails Refu
 // Copies a command into the queue, and returns its number. It's written at once if it's the oldest.
 pub fn Link.send_command(edit self, message: [u8], handle: fn(Event)) -> Size fails Refusal {
   @protocol.send_command(message, action => perform(action, edit @buffer, handle))
+}
+
+// Queues and writes the latest unconfirmed command again, and returns its number. Fails if there's
+// none, or if the link has accepted a command or a retry since.
+pub fn Link.retry(edit self, handle: fn(Event)) -> Size fails NothingToRetry {
+  @protocol.retry(action => perform(action, edit @buffer, handle))
 }
 
 // Takes the next bytes from the lead.

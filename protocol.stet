@@ -2,7 +2,7 @@
 
 must only panic explicitly
 
-import ./link { Event, Milliseconds, Outcome, Refusal, Settings }
+import ./link { Event, Milliseconds, NothingToRetry, Refusal, Settings }
 import ./packet { Id, Packet }
 import ./ring { Ring }
 
@@ -11,11 +11,17 @@ pub type Action = send(Packet) | tell(Event)
 pub type Protocol {
   pub readonly settings: Settings,
 
-  // The commands that have no outcome yet. The oldest is on its way.
+  // The commands that await an outcome. The oldest is on its way, and its number is `last_tried`.
+  // The rest are the newest that were given, so the numbers may skip after one that was retried.
   pub readonly queue: Ring,
   pub readonly given: Size = 0,  // This is also the newest command's number.
+  pub readonly last_tried: Size = 0,
   pub readonly tries_made: Size = 0,
   pub readonly wait_left_ms: Milliseconds = 0,
+
+  // The last command that was tried is unconfirmed. Once a newer one has gone out, a retry could
+  // hand it over out of order or twice, so there's nothing to retry.
+  pub readonly can_retry: Bool = false,
 
   // The lead keeps its order, and a sender never goes back, so only this command can come again.
   pub readonly last_handed: Id? = none,
@@ -29,6 +35,7 @@ pub type Protocol {
 }
   claim @queue.size <= @given and @queue.max_message_size == @settings.max_message_size
   claim @queue.capacity() == @settings.queue_size
+  claim if @can_retry { @queue.size == 0 }
 
 pub spec fn Protocol.max_packet_size(self) -> Int {
   @settings.max_message_size + packet.header_size
@@ -50,9 +57,20 @@ pub fn Protocol.send_command(edit self, message: [u8], act: fn(Action)) -> Size 
   if @queue.is_full() { fail :queue_full }
 
   count(edit @given)
+  @can_retry = false
   @queue.push(message)
-  if @queue.size == 1 { @try_oldest(1, act) }
+  if @queue.size == 1 { @start_oldest(act) }
   @given
+}
+
+pub fn Protocol.retry(edit self, act: fn(Action)) -> Size fails NothingToRetry {
+  if not @can_retry { fail NothingToRetry {} }
+
+  count(edit @resends)
+  @can_retry = false
+  @queue.restore_oldest()
+  @try_oldest(1, act)
+  @last_tried
 }
 
 // Takes what was in an intact frame, which is none for a stray.
@@ -67,8 +85,9 @@ pub fn Protocol.receive(edit self, incoming: Packet?, act: fn(Action)) {
       act(:send(:confirmation(id)))
     }
     some(:confirmation(id)) => if @queue.size > 0 and id == @oldest_id() {
-      @finish_oldest(:confirmed, act)
-      if @queue.size > 0 { @try_oldest(1, act) }
+      @queue.remove_oldest()
+      act(:tell(:outcome(@last_tried, :confirmed)))
+      if @queue.size > 0 { @start_oldest(act) }
     }
   }
 }
@@ -82,9 +101,16 @@ pub fn Protocol.advance(edit self, elapsed_ms: Milliseconds, act: fn(Action)) {
     count(edit @resends)
     @try_oldest(@tries_made + 1, act)
   } else {
-    @finish_oldest(:unconfirmed, act)
-    for _ in 0..@queue.size { @finish_oldest(:unsent, act) }
+    @give_up(act)
   }
+}
+
+// Sends a command that has never been tried.
+fn Protocol.start_oldest(edit self, act: fn(Action)) {
+  require @queue.size > 0
+
+  @last_tried = @given - @queue.size + 1
+  @try_oldest(1, act)
 }
 
 fn Protocol.try_oldest(edit self, try_number: Size, act: fn(Action)) {
@@ -95,16 +121,17 @@ fn Protocol.try_oldest(edit self, try_number: Size, act: fn(Action)) {
   act(:send(:command(@oldest_id(), @queue.message(0))))
 }
 
-fn Protocol.finish_oldest(edit self, outcome: Outcome, act: fn(Action)) {
+fn Protocol.give_up(edit self, act: fn(Action)) {
   require @queue.size > 0
 
-  @queue.remove_oldest()
-  act(:tell(:outcome(@given - @queue.size, outcome)))
+  unsent_count = @queue.size - 1
+  @queue.clear()
+  @can_retry = true
+  act(:tell(:outcome(@last_tried, :unconfirmed)))
+  for previous in @given - unsent_count..@given { act(:tell(:outcome(previous + 1, :unsent))) }
 }
 
-fn Protocol.oldest_id(self) -> Id {
-  Id { run: @settings.run, number: u64(@given - @queue.size + 1) }
-}
+fn Protocol.oldest_id(self) -> Id { Id { run: @settings.run, number: u64(@last_tried) } }
 
 fn Protocol.is_too_long(self, message: [u8]) -> Bool { message.size > @settings.max_message_size }
 
