@@ -19,6 +19,8 @@ pub data Model {
   next_number: Int = 1,
   queue: List<(Int, List<u8>)> = [],
   try_times: List<Int> = [],
+  tried_numbers: List<Int> = [],
+  unconfirmed: (Int, List<u8>)? = none,
   handed_ids: List<List<u8>> = [],
   unfinished: List<u8> = [],
   counts: Counts = Counts {},
@@ -39,17 +41,23 @@ pub fn Model.send_command(edit self, message: [u8]) -> List<Seen> {
   seen
 }
 
+pub fn Model.retry(edit self) -> List<Seen> {
+  (number, message) = @unconfirmed else return [:refused("nothing to retry")]
+  if @tried_numbers.any(tried => tried > number) { return [:refused("nothing to retry")] }
+  @queue.push((number, message))
+  @unconfirmed = none
+  [@next_try(), :numbered(number)]
+}
+
 pub fn Model.advance(edit self, elapsed_ms: Int) -> List<Seen> {
   @now += elapsed_ms
   last_try = @try_times.last() else return []
   if @now < last_try + @settings.wait_ms { return [] }
-  if @try_times.size < @settings.tries {
-    @counts.resends += 1
-    return [@next_try()]
-  }
+  if @try_times.size < @settings.tries { return [@next_try()] }
 
   var seen: List<Seen> = [:outcome(@queue[0].0, :unconfirmed)]
   for (number, _) in @queue[1..] { seen.push(:outcome(number, :unsent)) }
+  @unconfirmed = @queue[0]
   @queue = []
   @try_times = []
   seen
@@ -98,6 +106,8 @@ fn Model.receive(edit self, bytes: [u8]) -> List<Seen> {
 }
 
 fn Model.next_try(edit self) -> Seen {
+  if @tried_numbers.has(@queue[0].0) { @counts.resends += 1 }
+  @tried_numbers.push(@queue[0].0)
   @try_times.push(@now)
   write(concat([[0xf6], @oldest_id(), @queue[0].1]))
 }

@@ -5,7 +5,7 @@ import ./link { Event, Link, Settings }
 import ./plain
 import ./plain_link { Model, Seen }
 
-type Command { number: Int, message: List<u8>, outcome: link.Outcome? = none }
+type Command { number: Int, message: List<u8>, outcome: link.Outcome? = none, retries: Size = 0 }
 
 type End {
   link: Link,
@@ -49,6 +49,23 @@ fn End.send_command(edit self, message: [u8]) {
   }
 
   expected = @model.send_command(message)
+  @note(seen, expected)
+}
+
+fn End.retry(edit self) {
+  var seen = List<Seen>()
+  {
+    number = @link.retry(event => seen.push(owned(event)))
+    seen.push(:numbered(number))
+    edit command = @given.last_where(given => given.number == number) else panic("it was given")
+    expect command.outcome == :unconfirmed
+    command.outcome = none
+    command.retries += 1
+  } catch _ {
+    seen.push(:refused("nothing to retry"))
+  }
+
+  expected = @model.retry()
   @note(seen, expected)
 }
 
@@ -113,7 +130,7 @@ fn End.damage_lead(edit self, edit rng: random.Rng) {
 }
 
 fn take_step(edit near: End, edit far: End, edit rng: random.Rng) {
-  match rng.below(50) {
+  match rng.below(56) {
     0..=9 => near.send_command(concat([u16(near.given.size).le_bytes(), rng.bytes(rng.below(8))]))
     10..=12 => near.send_reading(rng.bytes(rng.below(10)))
     13..=22 => near.advance(rng.below(6))
@@ -122,6 +139,7 @@ fn take_step(edit near: End, edit far: End, edit rng: random.Rng) {
       expect_rules(far, near)
       near.restart()
     }
+    29..=34 => near.retry()
     else => {
       fragment = copy near.in_flight.first_items(rng.below(100))
       near.in_flight.remove_range(0, fragment.size)
@@ -161,10 +179,17 @@ test "two links agree with the plain one and keep the rules, whatever the lead d
   expect_rules(b, a)
 }
 
-test "those exchanges reach every outcome and every count" {
-  ends = List.filled_by(20, seed => exchange(seed).0)
+test "those exchanges reach every outcome, before and after retries, and every count" {
+  ends = List.filled_by(100, seed => exchange(seed).0)
   for outcome in link.Outcome.all {
     expect ends.any(end => end.given.any(command => command.outcome == outcome))
+  }
+
+  commands = ends.flat_map(end => end.given)
+  for outcome in [link.Outcome.confirmed, :unconfirmed] {
+    for retries in 0..=2 {
+      expect commands.any(command => command.outcome == outcome and command.retries == retries)
+    }
   }
 
   counts = ends.map(end => end.link.counts())
