@@ -29,22 +29,28 @@ fn Did.note(edit self, action: Action) {
   }
 }
 
-// How many commands have had their outcomes.
-pub spec fn finished(end: Protocol) -> Int { end.given - end.queue.size }
+// The number of the command at this place in the queue.
+pub spec fn number_at(end: Protocol, place: Int) -> Int {
+  if place == 0 { end.last_tried } else { end.given - end.queue.size + 1 + place }
+}
 
 // The oldest command has just gone out, and nothing else has. A whole wait is left.
 pub spec fn has_tried(end: Protocol, did: Did, try_number: Int) -> Bool {
   end.queue.size > 0
     and did.tries.size == 1
     and did.tries[0].id.run == end.settings.run
-    and did.tries[0].id.number == finished(end) + 1
+    and did.tries[0].id.number == end.last_tried
     and did.tries[0].message == end.queue.messages()[0]
     and end.tries_made == try_number
     and end.wait_left_ms == end.settings.wait_ms
 }
 
 pub spec fn has_same_commands(end: Protocol, before: Protocol) -> Bool {
-  end.given == before.given and end.queue.messages() == before.queue.messages()
+  end.given == before.given
+    and end.queue.messages() == before.queue.messages()
+    and end.last_tried == before.last_tried
+    and end.can_retry == before.can_retry
+    and end.queue.in_first_slot() == before.queue.in_first_slot()
 }
 
 pub spec fn has_same_wait(end: Protocol, before: Protocol) -> Bool {
@@ -74,10 +80,11 @@ pub fn send_command(edit end: Protocol, message: [u8], edit did: Did) -> Size {
   claim if succeeds {
     result == end.given == before.given + 1
       and end.queue.messages() == before.queue.messages() + [message]
+      and not end.can_retry
       and if before.queue.size == 0 {
-        has_tried(end, did, 1)
+        has_tried(end, did, 1) and end.last_tried == result
       } else {
-        did.tries == [] and has_same_wait(end, before)
+        did.tries == [] and has_same_wait(end, before) and end.last_tried == before.last_tried
       }
   }
 
@@ -85,6 +92,26 @@ pub fn send_command(edit end: Protocol, message: [u8], edit did: Did) -> Size {
   claim end.settings == before.settings and end.last_handed == before.last_handed
 
   end.send_command(message, action => did.note(action))
+}
+
+pub fn retry(edit end: Protocol, edit did: Did) -> Size {
+  require did == Did {}
+  spec before = old end
+  claim succeeds == before.can_retry
+  claim if fails { identical(end, before) and did == Did {} }
+  claim if succeeds {
+    result == end.last_tried == before.last_tried
+      and end.queue.size == 1
+      and end.queue.messages()[0] == before.queue.in_first_slot()
+      and has_tried(end, did, 1)
+      and not end.can_retry
+  }
+
+  claim did == Did { tries: did.tries }
+  claim end.given == before.given
+  claim end.settings == before.settings and end.last_handed == before.last_handed
+
+  end.retry(action => did.note(action))
 }
 
 pub fn advance(edit end: Protocol, elapsed_ms: Milliseconds) -> Did {
@@ -101,16 +128,20 @@ pub fn advance(edit end: Protocol, elapsed_ms: Milliseconds) -> Did {
       and has_same_commands(end, before)
       and result.reports == []
   } else {
-    end.queue.size == 0 and result.tries == [] and result.reports.size == before.queue.size
+    end.queue.size == 0
+      and result.tries == []
+      and result.reports.size == before.queue.size
+      and end.can_retry
+      and end.queue.in_first_slot() == before.queue.messages()[0]
   }
 
   claim every i, report in result.reports {
-    report.number == finished(before) + 1 + i
+    report.number == number_at(before, i)
       and report.outcome == if i == 0 { Outcome.unconfirmed } else { Outcome.unsent }
   }
 
   claim result == Did { tries: result.tries, reports: result.reports }
-  claim end.given == before.given
+  claim end.given == before.given and end.last_tried == before.last_tried
   claim end.settings == before.settings and end.last_handed == before.last_handed
 
   var did = Did {}
@@ -124,7 +155,7 @@ pub fn receive(edit end: Protocol, incoming: Packet?) -> Did {
   spec is_confirmed = incoming is some(:confirmation(id))
     and before.queue.size > 0
     and id.run == before.settings.run
-    and id.number == finished(before) + 1
+    and id.number == before.last_tried
 
   claim match incoming {
     some(:reading(message)) if message.size <= limit => result == Did { handed_readings: [message] }
@@ -136,10 +167,15 @@ pub fn receive(edit end: Protocol, incoming: Packet?) -> Did {
     some(:confirmation(_)) if is_confirmed => {
       result == Did { tries: result.tries, reports: result.reports }
         and result.reports.size == 1
-        and result.reports[0].number == finished(before) + 1
+        and result.reports[0].number == before.last_tried
         and result.reports[0].outcome is :confirmed
         and end.queue.messages() == before.queue.messages()[1..]
-        and if end.queue.size > 0 { has_tried(end, result, 1) } else { result.tries == [] }
+        and not end.can_retry
+        and if end.queue.size > 0 {
+          has_tried(end, result, 1) and end.last_tried == number_at(before, 1)
+        } else {
+          result.tries == [] and end.last_tried == before.last_tried
+        }
     }
     some(:confirmation(_)) => result == Did {} and identical(end, before)
     else => result == Did {}

@@ -2,7 +2,7 @@
 // delay any packet, and proves the rules for one end's commands after any series of steps. The
 // other end's commands are the same case, with the names swapped.
 import ./link { Milliseconds, Outcome, Settings }
-import ./link_calls { Command, Did, finished }
+import ./link_calls { Command, Did, number_at }
 import ./packet { Id, Packet }
 import ./protocol { Protocol }
 
@@ -16,6 +16,9 @@ data Log {
   handed: List<Command> = [],  // Each has the id of the try that brought it.
   confirmations: List<Id> = [],
   fates: List<Fate> = [],
+
+  // The latest command that was unconfirmed, until the sender's next command, retry or restart.
+  to_retry: Id? = none,
 }
 
 pub type History {
@@ -46,6 +49,12 @@ pub type History {
 
   // The rest say why those go on holding.
   claim @log.fits_sender(@sender)
+  claim @log.to_retry
+    == if @sender.can_retry {
+      some(Id { run: @sender.settings.run, number: u64(@sender.last_tried) })
+    } else {
+      none
+    }
   claim @log.fits_lead(@tries_passed)
   claim @handed_before_run <= @log.handed.size
     and @receiver.last_handed
@@ -72,16 +81,22 @@ spec fn Log.is_within(self, id: Id, sender: Protocol, count: Int) -> Bool {
 
 spec fn Log.fits_sender(self, sender: Protocol) -> Bool {
   run = sender.settings.run
+  last_tried = Id { run, number: u64(sender.last_tried) }
+  waiting_count = max(sender.queue.size - 1, 0)
   @runs.get(run) == some(@runs.size - 1)
     and (every other, place in @runs { other == run or place < @runs.size - 1 })
     and (every id, _ in @given { @is_within(id, sender, sender.given) })
     and (every i, message in sender.queue.messages() {
-      @given.get(Id { run, number: u64(finished(sender) + 1 + i) }) == some(message)
+      @given.get(Id { run, number: u64(number_at(sender, i)) }) == some(message)
     })
-    and (every attempt in @tries {
-      @is_within(attempt.id, sender, min(finished(sender) + 1, sender.given))
+    and (if sender.can_retry {
+      @given.get(last_tried) is some(message) and message == sender.queue.in_first_slot()
     })
-    and (every fate in @fates { @is_within(fate.id, sender, finished(sender)) })
+    and (every attempt in @tries { @is_within(attempt.id, sender, sender.last_tried) })
+    and (every fate in @fates { @is_within(fate.id, sender, sender.given - waiting_count) })
+    and (every fate in @fates {
+      if fate.outcome is :unsent { fate.id != last_tried }
+    })
 }
 
 spec fn Log.fits_lead(self, tries_passed: Int) -> Bool {
@@ -123,11 +138,36 @@ pub fn History.give_command(edit self, message: [u8]) {
   var did = Did {}
   number = link_calls.send_command(edit @sender, message, edit did)
   @log.given[Id { run: @sender.settings.run, number: u64(number) }] = copy message
+  @log.to_retry = none
   @log.note_sender(@sender.settings.run, did)
+}
+
+pub fn History.retry(edit self) -> Size {
+  spec before = old @log
+  claim fails == (before.to_retry is none)
+
+  // It goes out with exactly the number and the bytes that it was first given.
+  claim if succeeds {
+    @log.tries.size == before.tries.size + 1
+      and @log.tries.last() is some(attempt)
+      and before.to_retry == attempt.id
+      and result == attempt.id.number
+      and before.given.get(attempt.id) == some(attempt.message)
+  }
+
+  var did = Did {}
+  number = link_calls.retry(edit @sender, edit did)
+  @log.to_retry = none
+  @log.note_sender(@sender.settings.run, did)
+  number
 }
 
 pub fn History.pass_time(edit self, elapsed_ms: Milliseconds) {
   did = link_calls.advance(edit @sender, elapsed_ms)
+  if did.reports.last_where(report => report.outcome is :unconfirmed) is some(latest) {
+    @log.to_retry = Id { run: @sender.settings.run, number: u64(latest.number) }
+  }
+
   @log.note_sender(@sender.settings.run, did)
 }
 
@@ -155,6 +195,7 @@ pub fn History.restart_sender(edit self, settings: Settings) {
 
   earlier_runs = @log.runs.size
   @log.runs[settings.run] = earlier_runs
+  @log.to_retry = none
   @sender = Protocol.new(settings)
 }
 
@@ -169,6 +210,11 @@ pub fn History.restart_receiver(edit self, settings: Settings) {
 pub fn History.give_receiver_command(edit self, message: [u8]) {
   var did = Did {}
   _ = link_calls.send_command(edit @receiver, message, edit did)
+}
+
+pub fn History.retry_at_receiver(edit self) {
+  var did = Did {}
+  _ = link_calls.retry(edit @receiver, edit did)
 }
 
 pub fn History.pass_receiver_time(edit self, elapsed_ms: Milliseconds) {

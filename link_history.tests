@@ -16,3 +16,15 @@ test "a history reaches each outcome, and a restarted receiver has a command aga
   expect history.log.handed.map(command => command.message.utf8_lossy()) == ["a", "a", "b"]
   expect history.log.fates.map(fate => fate.outcome) == [:confirmed, :unconfirmed, :unsent]
 }
+
+test "a history reaches a retry, and its confirmation" {
+  settings = Settings { max_message_size: 8, queue_size: 2, wait_ms: 1, tries: 1, run: 7 }
+  var history = History.new(settings, settings)
+  history.give_command("a")
+  history.pass_time(1)
+  expect history.retry() == 1
+  history.carry_try(1)
+  history.carry_back(:confirmation(Id { run: 7, number: 1 }))
+  expect history.log.handed.map(command => command.message.utf8_lossy()) == ["a"]
+  expect history.log.fates.map(fate => fate.outcome) == [:unconfirmed, :confirmed]
+}

@@ -35,7 +35,8 @@ pub type Protocol {
 }
   claim @queue.size <= @given and @queue.max_message_size == @settings.max_message_size
   claim @queue.capacity() == @settings.queue_size
-  claim if @can_retry { @queue.size == 0 }
+  claim @last_tried <= @given - max(@queue.size - 1, 0)
+  claim if @can_retry { @queue.size == 0 and @given > 0 }
 
 pub spec fn Protocol.max_packet_size(self) -> Int {
   @settings.max_message_size + packet.header_size

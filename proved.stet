@@ -137,6 +137,14 @@ pub fn send_command_by_link(edit end: Link, message: [u8]) -> Size {
   end.send_command(message, _ => {})
 }
 
+pub fn retry_by_link(edit end: Link) -> Size {
+  claim never allocates
+  claim terminates
+  claim never panics except [protocol.count]
+
+  end.retry(_ => {})
+}
+
 pub fn count_link_drops(end: Link) -> Int {
   claim never allocates
   claim terminates
