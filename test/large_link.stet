@@ -1,9 +1,9 @@
 // Fills a link's queue with commands of 16 MB, and another's with a million small ones. Each queue
-// is confirmed in order, and then filled again and abandoned.
+// is confirmed in order, and then filled again and abandoned. Last, its oldest is retried.
 import link { Event, Link, Outcome, Settings }
 import random
 
-type Log { written: List<u8> = [], handed: Size = 0, outcomes: List<Outcome> = [] }
+type Log { written: List<u8> = [], handed: Size = 0, outcomes: List<(Size, Outcome)> = [] }
 
 fn main() {
   var rng = random.new(1)
@@ -31,11 +31,20 @@ fn check(message: [u8], queue_size: Size) {
 
   a.advance(1, event => log.note(event, message))
 
-  var expected = List.filled(queue_size, Outcome.confirmed)
-  expected.push(:unconfirmed)
-  expected.grow_by(queue_size - 1, :unsent)
-  if log.outcomes != expected { panic("a command had the wrong outcome") }
-  if log.handed != queue_size + 1 { panic("a message was lost or repeated") }
+  // The first try is lost, so only the retry can bring the command.
+  log.written.clear()
+  retried = a.retry(event => log.note(event, message))
+  if retried != queue_size + 1 { panic("the wrong command was retried") }
+  carry(edit b, edit log, message)
+  carry(edit a, edit log, message)
+
+  var expected = List<(Size, Outcome)>()
+  for number in 1..=queue_size { expected.push((number, :confirmed)) }
+  expected.push((retried, :unconfirmed))
+  for number in retried + 1..=2 * queue_size { expected.push((number, :unsent)) }
+  expected.push((retried, :confirmed))
+  if log.outcomes != expected { panic("an outcome was wrong, or out of order") }
+  if log.handed != queue_size + 2 { panic("a message was lost or repeated") }
 }
 
 fn carry(edit receiver: Link, edit log: Log, message: [u8]) {
@@ -50,9 +59,6 @@ fn Log.note(edit self, event: Event, message: [u8]) {
       if received != message { panic("the message changed") }
       @handed += 1
     }
-    :outcome(number, outcome) => {
-      @outcomes.push(outcome)
-      if number != @outcomes.size { panic("an outcome was out of order") }
-    }
+    :outcome(number, outcome) => @outcomes.push((number, outcome))
   }
 }
