@@ -82,6 +82,7 @@ fn handle(event: Event, edit lead: List<u8>) {
 | `Link.new(settings)` | Allocates all that the link will need. Fails with a `BadSetting` if the queue size, the wait or the tries is zero. |
 | `link.send_reading(message, handle)` | Writes a reading, even while commands wait. Fails with `:too_long` if it's over the limit. |
 | `link.send_command(message, handle)` | Copies a command into the queue, and returns its number, from 1. Fails with `:too_long`, or else `:queue_full`, and then changes nothing. |
+| `link.retry(handle)` | Puts the latest unconfirmed command [in the queue again](#trying-again), and returns its number. Fails with `NothingToRetry`, and then changes nothing. |
 | `link.feed(fragment, handle)` | Takes bytes from the lead. It hands over each message, confirms each command, and takes in confirmations. |
 | `link.advance(elapsed_ms, handle)` | Says how much time has passed since the last `advance`. If a whole wait has passed since a try, it writes one more or gives up. |
 | `link.counts()` | The `resends`, `repeats` and `strays`, and the frames that were `malformed`, `too_long` or had a `bad_checksum`. `dropped()` adds up the last three. |
@@ -90,15 +91,22 @@ fn handle(event: Event, edit lead: List<u8>) {
 
 The link reads no clock, and counts all of an `advance` against the try that's waiting. So call it often, or at least just before each `send_command` and `feed`. Make the wait longer than a round trip, including any readings that are ahead on the lead.
 
-Only the oldest command is on its way, and it takes a place in the queue too. Each gets one outcome, in order:
+Only the oldest command is on its way, and it takes a place in the queue too. Each gets one outcome, in order, and one more for each retry:
 
 | Outcome | When | Was it handed over? |
 |-|-|-|
 | `:confirmed` | Its confirmation arrived. The next command goes out at once. | Yes |
-| `:unconfirmed` | A whole wait passed after its last try. A late confirmation changes nothing. | Perhaps, and a slow lead may still bring it |
+| `:unconfirmed` | A whole wait passed after its last try. A late confirmation changes nothing, unless a retry has put it on its way again. | Perhaps, and a slow lead may still bring it |
 | `:unsent` | It was queued behind an unconfirmed one, and is abandoned at that moment. | No |
 
 Commands that are given after that go out as usual. A message over the receiver's limit is dropped as too long and isn't confirmed, so give both ends the same limit.
+
+### Trying again
+For a "Try again" button, call `link.retry`. The link has kept the command that it most recently reported as unconfirmed, and writes it at once, with the same bytes and number. If the receiver's run already has it, it's confirmed, and isn't handed over again.
+
+From there it's like any other command. It takes a place in the queue, has all its tries and whole waits afresh, and may be retried again if it's unconfirmed again. Each of its new tries counts as a resend, including the first. A confirmation of any of its tries, old or new, confirms it, unless that arrived before the retry. Unsent commands stay abandoned.
+
+**Retry before you give the link another command.** A newer one goes out at once, and after it the older could be handed over out of order or twice. So there's nothing to retry if the link has accepted a command or a retry since the latest was unconfirmed, or if none has been in this run. Readings, refused commands and whatever the link receives make no difference.
 
 ### Restarts and numbering
 Either end may start again, and the other just carries on. Each start needs a 32-bit run number that this end has never used, or its new commands could be taken for repeats, or confirmed by old confirmations. The two ends may have the same one.
@@ -163,12 +171,13 @@ wire.stet states the format, and what a receiver should make of any stream, in 8
 protocol.stet has the link's rules, in terms of packets, and link.stet turns those into frames and back. link_calls.stet claims what each of the rules' calls does, and link_history.stet joins two ends by a lead.
 
 **Proved**
-- Over a lead that loses and delays whole packets, and through any restarts, no command is handed over changed, out of order, or twice to one run of the receiver. A confirmed command was handed over, and an unsent one never is.
-- Each call of the rules refuses, sends, hands over and reports just what's described above, and a refusal or a late confirmation changes nothing.
+- Over a lead that loses and delays whole packets, and through any restarts and retries, no command is handed over changed, out of order, or twice to one run of the receiver. A confirmed command was handed over, and an unsent one never is.
+- A retry is accepted exactly when a command has been unconfirmed in this run, and no command or retry has been accepted since. It sends that command, with the number and the bytes that it first had.
+- Each call of the rules refuses, sends, hands over and reports just what's described above, and a refusal changes nothing. Nor does a confirmation of a command that isn't on its way.
 - A packet is encoded as a zero and the frame of the bytes above, and an 8-byte reading takes at most 16. Those bytes read back as that packet, and no others do.
 - Once a link is made, no call allocates, loops forever or panics, whatever bytes it's fed, until a count or a command's number reaches 2^56. This leaves out what your `handle` does.
 
 **Only tested**
-- That link.stet joins those parts correctly, so that the first two points hold from bytes to events. two_ends.tests runs two links over a lead that damages, delays and chops up bytes, with restarts, and compares every call with the slow, plain link in plain_link.tests. Damage that passes the checksum can break those rules.
+- That link.stet joins those parts correctly, so that the first three points hold from bytes to events. two_ends.tests runs two links over a lead that damages, delays and chops up bytes, with restarts and retries, and compares every call with the slow, plain link in plain_link.tests. Damage that passes the checksum can break those rules.
 - The order of different kinds of event within one call, and the counts.
-- Commands of 16 MB and a queue of a million, in test/large_link.stet.
+- Commands of 16 MB and a queue of a million, each with a retry, in test/large_link.stet.
