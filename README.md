@@ -89,7 +89,7 @@ fn handle(event: Event, edit lead: List<u8>) {
 
 `handle` is given each `Event`. Its bytes are only lent, and it has to catch its own failures. It can't call the link, so to answer a message, keep it until the call returns.
 
-The link reads no clock, and counts all of an `advance` against the try that's waiting. So call it often, or at least just before each `send_command` and `feed`. Make the wait longer than a round trip, including any readings that are ahead on the lead.
+The link reads no clock, and counts all of an `advance` against the try that's waiting. So call it often, or at least just before each `send_command`, `retry` and `feed`. Make the wait longer than a round trip, including any readings that are ahead on the lead.
 
 Only the oldest command is on its way, and it takes a place in the queue too. Each gets one outcome, in order, and one more for each retry:
 
@@ -111,7 +111,7 @@ From there it's like any other command. It takes a place in the queue, has all i
 ### Restarts and numbering
 Either end may start again, and the other just carries on. Each start needs a 32-bit run number that this end has never used, or its new commands could be taken for repeats, or confirmed by old confirmations. The two ends may have the same one.
 
-**A restarted receiver remembers nothing, so it may be handed a command that its earlier run had.** That happens if it restarts while the sender is still trying. Prefer commands that are safe to repeat, such as "ramp to 1222 C" and not "go up 10 C".
+**A restarted receiver remembers nothing, so it may be handed a command that its earlier run had.** That can happen if it restarts while the sender is still trying, or at any time before a retry. Prefer commands that are safe to repeat, such as "ramp to 1222 C" and not "go up 10 C".
 
 Numbers are sent whole and never wrap, so no outage is too long. One run can be given 2^56 - 1 commands, and the next would panic, as a count does.
 
@@ -153,7 +153,7 @@ wire.stet states the format, and what a receiver should make of any stream, in 8
 - The first intact frame after a delimiter gets through if its message is within the limit, whatever comes before it or after it, and wherever in a fragment that delimiter is.
 - A message is delivered only if it's within the limit, and the bytes since the last delimiter are exactly its frame, or that frame with an empty block at its end.
 - Each frame is counted once, when its delimiter arrives, and under the name that wire.stet gives it. An idle line isn't counted.
-- A frame that unstuffs to a message and its checksum with one byte wrong is always dropped.
+- A frame is always dropped if just one byte of its message or checksum is wrong. That leaves out a byte that turns to zero on the line, and the code bytes that stuffing adds.
 - No message or stream makes `encode` or `feed` panic or loop forever, neither allocates, and the decoder's buffer never changes size. A count would panic after 2^56 frames, so a program that calls `feed` can say `must only panic explicitly`, but not `must not panic`.
 
 **Where the proofs stop**
@@ -168,16 +168,17 @@ wire.stet states the format, and what a receiver should make of any stream, in 8
 - The demo.
 
 ### Links
-protocol.stet has the link's rules, in terms of packets, and link.stet turns those into frames and back. link_calls.stet claims what each of the rules' calls does, and link_history.stet joins two ends by a lead.
+protocol.stet has the link's rules, in terms of packets, and link.stet turns those into frames and back. The proofs of those rules are about whole packets: link_calls.stet covers each call, and link_history.stet two ends that are joined by a lead.
 
 **Proved**
-- Over a lead that loses and delays whole packets, and through any restarts and retries, no command is handed over changed, out of order, or twice to one run of the receiver. A confirmed command was handed over, and an unsent one never is.
+- No command is handed over changed, out of order, or twice to one run of the receiver. A confirmed command was handed over, and an unsent one never is. That holds through lost and delayed packets, retries and restarts, so long as each start has a new run number, and the lead doesn't reorder or echo.
 - A retry is accepted exactly when a command has been unconfirmed in this run, and no command or retry has been accepted since. It sends that command, with the number and the bytes that it first had.
-- Each call of the rules refuses, sends, hands over and reports just what's described above, and a refusal changes nothing. Nor does a confirmation of a command that isn't on its way.
+- Each call refuses, sends, hands over and reports just what [The link](#the-link) describes. A refusal changes nothing, and nor does a confirmation of a command that isn't on its way.
 - A packet is encoded as a zero and the frame of the bytes above, and an 8-byte reading takes at most 16. Those bytes read back as that packet, and no others do.
-- Once a link is made, no call allocates, loops forever or panics, whatever bytes it's fed, until a count or a command's number reaches 2^56. This leaves out what your `handle` does.
+- Once a link is made, no call allocates, loops forever or panics, whatever bytes it's fed, until a count or a command's number reaches 2^56. This leaves out what your `handle` does, and a negative time, which panics when it's passed to `advance`. So use a clock that never goes back.
 
 **Only tested**
-- That link.stet joins those parts correctly, so that the first three points hold from bytes to events. two_ends.tests runs two links over a lead that damages, delays and chops up bytes, with restarts and retries, and compares every call with the slow, plain link in plain_link.tests. Damage that passes the checksum can break those rules.
+- That link.stet joins those parts correctly, so that the first four points hold for the bytes and events that your program sees. two_ends.tests runs two links over a lead that damages, delays and chops up bytes, with restarts and retries, and compares every call with the slow, plain link in plain_link.tests. Damage that passes the checksum can break those rules.
+- That a new link uses the settings that you gave it, and that its numbers start at 1.
 - The order of different kinds of event within one call, and the counts.
 - Commands of 16 MB and a queue of a million, each with a retry, in test/large_link.stet.
