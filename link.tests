@@ -2,6 +2,7 @@ import codec
 import ./plain
 
 const usual = Settings { max_message_size: 32, queue_size: 3, wait_ms: 100, tries: 3, run: 7 }
+const day_ms = 86_400_000
 
 // A link, with all that it has written and told its program since those were last taken.
 type End { link: Link, log: Log = Log {} }
@@ -504,4 +505,23 @@ test "the numbers behind a retried command skip those that were unsent" {
   settle(edit a, edit b)
   expect b.told() == ["command a", "command f", "command g"]
   expect a.told() == ["1 confirmed", "6 confirmed", "7 confirmed"]
+}
+
+test "a command that lost its last zero isn't handed over a day later" {
+  var a = End.new(), b = End.new()
+  _ = a.command("heat")
+  b.feed(a.written()[..23])
+  a.lose_tries()
+  expect a.told() == ["1 unconfirmed"]
+
+  a.advance(day_ms - 300)
+  a.reading("20 C")
+  b.advance(day_ms)
+  b.feed(a.written())
+  expect b.told() == ["reading 20 C"] and b.written() == []
+  expect b.link.counts() == Counts { malformed: 1 }
+
+  expect a.retry() == 1
+  settle(edit a, edit b)
+  expect b.told() == ["command heat"] and a.told() == ["1 confirmed"]
 }
