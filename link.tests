@@ -525,3 +525,35 @@ test "a command that lost its last zero isn't handed over a day later" {
   settle(edit a, edit b)
   expect b.told() == ["command heat"] and a.told() == ["1 confirmed"]
 }
+
+test "a frame of any kind is acted on just if no whole wait of silence is inside it" (
+  pauses: [u8; 3],
+) {
+  silence_ms = pauses.sum(pause => Int(pause))
+  frames = [
+    (reading_on_lead("20 C"), "reading 20 C"),
+    (command_on_lead(7, 1, "heat"), "command heat"),
+    (confirmation_on_lead(7, 1), "1 confirmed"),
+  ]
+
+  for wait_ms in [max(silence_ms, 1), silence_ms + 1] {
+    for (bytes, effect) in frames {
+      for cut in 0..bytes.size {
+        var end = End.new(Settings { ..usual, wait_ms })
+        _ = end.command("a")
+        end.feed(bytes[..cut])
+        for pause in pauses { end.advance(pause) }
+        end.feed(bytes[cut..])
+
+        // The first byte is the zero in front of the frame.
+        if cut > 1 and silence_ms >= wait_ms {
+          expect end.told() == [] and end.link.counts().malformed == 1
+          expect end.link.counts().dropped() == 1
+          end.feed(bytes[1..])
+        }
+
+        expect end.told() == [effect]
+      }
+    }
+  }
+}

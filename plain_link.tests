@@ -13,6 +13,8 @@ pub type Seen =
   | numbered(Int)
   | refused(Text)
 
+pub data Arrival { byte: u8, time: Int }
+
 pub data Model {
   settings: Settings,
   now: Int = 0,
@@ -22,7 +24,7 @@ pub data Model {
   tried_numbers: List<Int> = [],
   unconfirmed: (Int, List<u8>)? = none,
   handed_ids: List<List<u8>> = [],
-  unfinished: List<u8> = [],
+  unfinished: List<Arrival> = [],
   counts: Counts = Counts {},
 }
 
@@ -64,8 +66,25 @@ pub fn Model.advance(edit self, elapsed_ms: Int) -> List<Seen> {
 }
 
 pub fn Model.feed(edit self, fragment: [u8]) -> List<Seen> {
-  stream = concat([@unfinished, fragment])
-  @unfinished = copy stream[(stream.find_last(0) else -1) + 1..]
+  var seen = List<Seen>()
+  for byte in fragment {
+    @unfinished.push(Arrival { byte, time: @now })
+    if byte == 0 { seen.append(@end_frame()) }
+  }
+
+  seen
+}
+
+fn Model.end_frame(edit self) -> List<Seen> {
+  frame = replace(edit @unfinished, [])
+  for i in 1..frame.size {
+    if frame[i].time - frame[i - 1].time >= @settings.wait_ms {
+      @counts.malformed += 1
+      return []
+    }
+  }
+
+  stream = frame.map(arrival => arrival.byte)
   var seen = List<Seen>()
   for verdict in plain.verdicts(stream, @settings.max_message_size + 13) {
     match verdict {
