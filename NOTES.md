@@ -1,7 +1,7 @@
 # Notes
 
 ## Open questions about the spec
-- **Can an unconfirmed command be retried after the link has accepted a newer one?** Taken as no: it's refused as nothing to retry. The newer one was written at once, and a receiver only remembers its last command, so the older could be handed over out of order or twice, against rule 7. Allowing it would mean changing that rule.
+None.
 
 ## Rules that must always hold
 1. On a clean line, every message comes out exactly as it went in, once and in order, however the stream is chopped up.
@@ -14,6 +14,7 @@
 8. With the same exception, a confirmed command was handed over, and an unsent one never is.
 9. Once made, a link allocates nothing, even for a retry, and no bytes from the lead can crash or hang it.
 10. A retried command has exactly the bytes and the number that it first had.
+11. A link never acts on a frame with a whole wait of silence inside it. For a link, such a stall is damage.
 
 ## Other rules
 ### Plain framing
@@ -42,6 +43,7 @@
 - A command is handed over and then confirmed, in the same call. A repeat is a command with the run and number of the last one that was handed over. It's confirmed again, but not handed over.
 - A message over the receiver's limit is dropped as too long, and isn't confirmed. An intact frame that isn't in the link's format is a stray, unless it's longer than any that the link accepts, and then it's too long.
 - A plain frame that's in the link's format is taken for the link's.
+- Once a link has been told that its own whole wait has passed since it was last fed a byte, any unfinished frame is spoiled, with all that follows up to the next zero. It's counted once, as malformed whatever its length, when that zero arrives. An empty fragment doesn't end a silence.
 - Crackle on an idle lead doesn't spoil the link's next frame.
 - Either end may restart with a new run number. New commands are never taken for repeats, or confirmed by an earlier run's confirmations. A restarted receiver may be handed a command that its earlier run had.
 - Command numbers never wrap. Like a count, they panic at 2^56.

@@ -84,7 +84,7 @@ fn handle(event: Event, edit lead: List<u8>) {
 | `link.send_command(message, handle)` | Copies a command into the queue, and returns its number, from 1. Fails with `:too_long`, or else `:queue_full`, and then changes nothing. |
 | `link.retry(handle)` | Puts the latest unconfirmed command [in the queue again](#trying-again), and returns its number. Fails with `NothingToRetry`, and then changes nothing. |
 | `link.feed(fragment, handle)` | Takes bytes from the lead. It hands over each message, confirms each command, and takes in confirmations. |
-| `link.advance(elapsed_ms, handle)` | Says how much time has passed since the last `advance`. If a whole wait has passed since a try, it writes one more or gives up. |
+| `link.advance(elapsed_ms, handle)` | Says how much time has passed since the last `advance`. If a whole wait has passed since a try, it writes one more or gives up. The time also counts as [silence](#silence-inside-a-frame). |
 | `link.counts()` | The `resends`, `repeats` and `strays`, and the frames that were `malformed`, `too_long` or had a `bad_checksum`. `dropped()` adds up the last three. |
 
 `handle` is given each `Event`. Its bytes are only lent, and it has to catch its own failures. It can't call the link, so to answer a message, keep it until the call returns.
@@ -100,6 +100,11 @@ Only the oldest command is on its way, and it takes a place in the queue too. Ea
 | `:unsent` | It was queued behind an unconfirmed one, and is abandoned at that moment. | No |
 
 Commands that are given after that go out as usual. A message over the receiver's limit is dropped as too long and isn't confirmed, so give both ends the same limit.
+
+### Silence inside a frame
+For a link, a stall inside a frame is damage. Once it has been told that a whole wait (its own) has passed since it was last fed a byte, any unfinished frame is spoiled, along with whatever follows up to the next zero. It's counted once, as malformed whatever its length, when that zero arrives. An empty fragment doesn't end a silence, and a silence between frames does no harm.
+
+**A receiver must be told the time too,** even if it never sends a command. Otherwise a command that lost only its last zero is handed over when the next zero comes, even a day later.
 
 ### Trying again
 For a "Try again" button, call `link.retry`. The link has kept the command that it most recently reported as unconfirmed, and writes it at once, with the same bytes and number. If the receiver's run already has it, it's confirmed, and isn't handed over again.

@@ -189,6 +189,14 @@ pub fn Decoder.feed(edit self, fragment: [u8], deliver: fn([u8])) {
   @heard = proof_only(@heard + fragment)
 }
 
+internal fn Decoder.is_in_frame(self) -> Bool { @filled > 0 }
+
+// Carries on as if the bytes since the last delimiter had never been fed, so they aren't counted.
+internal fn Decoder.forget_unfinished(edit self) {
+  @filled = 0
+  @heard = proof_only(@heard[..@heard.size - wire.unfinished(@heard).size])
+}
+
 simd fn Decoder.feed_from(edit self, fragment: [u8], from: Size, deliver: fn([u8])) {
   require from < fragment.size
   claim if fragment.last() == delimiter { @filled == 0 }

@@ -7,7 +7,8 @@ pub module
 // Every index and sum has to be proved safe, so that no bytes from the lead can cause a crash.
 must only panic explicitly
 
-import ./framer { Decoder }
+import ./framer
+import ./listener { Listener }
 import ./packet { Packet }
 import ./protocol { Action, Protocol }
 import ./wire
@@ -17,7 +18,7 @@ pub type Milliseconds = Int where it >= 0
 pub data Settings {
   max_message_size: Size,  // It counts the program's own bytes, whether sent or received.
   queue_size: Size,        // It includes the command that's on its way.
-  wait_ms: Milliseconds,   // How long each try waits for its confirmation.
+  wait_ms: Milliseconds,   // How long a try waits for its confirmation, or a frame for a byte.
   tries: Size,
   run: u32,  // This end must never have used it before.
 }
@@ -63,7 +64,7 @@ pub type Event =
   | command([u8])
   | outcome(number: Size, outcome: Outcome)  // What became of one of this end's commands.
 
-// `too_long` is the sum of two counts, each of which fits in a Size.
+// `malformed` and `too_long` are each the sum of two counts that fit in a Size.
 pub type Count = Int where 0 <= it <= 1 << 57
 
 pub data Counts {
@@ -71,7 +72,7 @@ pub data Counts {
   repeats: Count = 0,  // Commands that arrived again, and weren't handed over.
   strays: Count = 0,   // Intact frames that weren't in the link's format.
 
-  // Dropped frames, as a Decoder counts them.
+  // Dropped frames, as a Decoder counts them. One that a silence spoiled is malformed.
   malformed: Count = 0,
   too_long: Count = 0,
   bad_checksum: Count = 0,
@@ -80,7 +81,7 @@ pub data Counts {
 pub fn Counts.dropped(self) -> Int { @malformed + @too_long + @bad_checksum }
 
 // A copy would give its own commands the same run and numbers, so there can't be one.
-pub unique type Link { protocol: Protocol, decoder: Decoder, buffer: List<u8> }
+pub unique type Link { protocol: Protocol, listener: Listener, buffer: List<u8> }
   claim @buffer.size == 1 + framer.max_frame_size(@protocol.max_packet_size())
 
 // This is the only call that allocates.
@@ -96,7 +97,7 @@ pub fn Link.new(settings: Settings) -> Link fails BadSetting {
 
   Link {
     protocol: Protocol.new(settings),
-    decoder: Decoder.new(max_packet_size),
+    listener: Listener.new(max_packet_size, settings.wait_ms),
     buffer: List.filled(1 + framer.max_frame_size(max_packet_size), u8(0)),
   }
 }
@@ -119,24 +120,27 @@ pub fn Link.retry(edit self, handle: fn(Event)) -> Size fails NothingToRetry {
 
 // Takes the next bytes from the lead.
 pub fn Link.feed(edit self, fragment: [u8], handle: fn(Event)) {
-  @decoder.feed(fragment, bytes => {
+  @listener.feed(fragment, bytes => {
     @protocol.receive(packet.parse(bytes), action => perform(action, edit @buffer, handle))
   })
 }
 
-// Tells the link how much time has passed since it was last told. It writes one try at most.
+// Tells the link how much time has passed since it was last told. It writes one try at most. A
+// whole wait with no bytes spoils an unfinished frame, so a link that only receives needs this too.
 pub fn Link.advance(edit self, elapsed_ms: Milliseconds, handle: fn(Event)) {
+  @listener.advance(elapsed_ms)
   @protocol.advance(elapsed_ms, action => perform(action, edit @buffer, handle))
 }
 
 pub fn Link.counts(self) -> Counts {
+  frames = @listener.decoder.counts
   Counts {
     resends: @protocol.resends,
     repeats: @protocol.repeats,
     strays: @protocol.strays,
-    malformed: @decoder.counts.malformed,
-    too_long: @decoder.counts.too_long + @protocol.too_long,
-    bad_checksum: @decoder.counts.bad_checksum,
+    malformed: frames.malformed + @listener.spoiled,
+    too_long: frames.too_long + @protocol.too_long,
+    bad_checksum: frames.bad_checksum,
   }
 }
 

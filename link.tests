@@ -557,3 +557,43 @@ test "a frame of any kind is acted on just if no whole wait of silence is inside
     }
   }
 }
+
+test "the edge of a silence" {
+  heat = command_on_lead(7, 1, "heat")
+  var b = End.new()
+  for byte in heat {
+    b.advance(99)
+    b.feed([byte])
+  }
+
+  b.advance(day_ms)
+  b.feed(reading_on_lead("20 C"))
+  expect b.told() == ["command heat", "reading 20 C"] and b.link.counts() == Counts {}
+
+  b = End.new()
+  b.feed(heat[..10])
+  b.advance(60)
+  b.link.feed([], event => b.log.note(event))
+  b.advance(40)
+  expect b.link.counts() == Counts {}
+  b.feed(heat[10..])
+  expect b.told() == [] and b.link.counts() == Counts { malformed: 1 }
+
+  b.feed(List.filled(200, u8(0xff)))
+  b.advance(100)
+  b.feed(heat)
+  expect b.told() == ["command heat"] and b.link.counts() == Counts { malformed: 2 }
+}
+
+test "a spoiled frame takes all up to the next zero with it, and is counted once" {
+  var b = End.new()
+  for _ in 0..3 {
+    b.feed([0x5a])
+    for _ in 0..2 { b.advance(Int.max_value()) }
+  }
+
+  expect b.link.counts() == Counts {}
+  fragment = concat([command_on_lead(7, 1, "heat")[1..], reading_on_lead("20 C")[1..]])
+  b.link.feed(fragment, event => b.log.note(event))
+  expect b.told() == ["reading 20 C"] and b.link.counts() == Counts { malformed: 1 }
+}

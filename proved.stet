@@ -3,6 +3,7 @@ import ./framer { Counts, Decoder }
 import ./laws
 import ./link { Link, Milliseconds }
 import ./link_history
+import ./listener
 import ./protocol
 import ./wire
 
@@ -108,7 +109,7 @@ pub fn send_amid_noise(
 pub fn feed_link(edit end: Link, fragment: [u8]) {
   claim never allocates
   claim terminates
-  claim never panics except [framer.count_frame, protocol.count]
+  claim never panics except [framer.count_frame, listener.count, protocol.count]
 
   end.feed(fragment, _ => {})
 }
