@@ -597,3 +597,29 @@ test "a spoiled frame takes all up to the next zero with it, and is counted once
   b.link.feed(fragment, event => b.log.note(event))
   expect b.told() == ["reading 20 C"] and b.link.counts() == Counts { malformed: 1 }
 }
+
+test "a reused run number" {
+  var a = End.new(), b = End.new()
+  _ = a.command("heat")
+  settle(edit a, edit b)
+  expect b.told() == ["command heat"] and a.told() == ["1 confirmed"]
+
+  a = End.new()
+  _ = a.command("stop")
+  b.feed(a.written())
+  expect b.told() == ["command stop"] and b.written() == confirmation_on_lead(7, 1)
+  a.advance(100)
+  b.advance(100)
+  settle(edit a, edit b)
+  expect b.told() == [] and a.told() == ["1 confirmed"]
+  expect b.link.counts() == Counts { repeats: 1 }
+
+  for message in ["sto", "", ""] {
+    a = End.new()
+    _ = a.command(message)
+    settle(edit a, edit b)
+    expect a.told() == ["1 confirmed"]
+  }
+
+  expect b.told() == ["command sto", "command "] and b.link.counts() == Counts { repeats: 2 }
+}
