@@ -623,3 +623,20 @@ test "a reused run number" {
 
   expect b.told() == ["command sto", "command "] and b.link.counts() == Counts { repeats: 2 }
 }
+
+// With so few values, two commands in a row often differ in just one thing.
+type Bit = u8 where it <= 1
+type Bits = List<Bit> where it.size <= 2
+
+test "each command that's confirmed is handed over, unless it's the last one all over again" (
+  commands: List<(Bit, Bit, Bits)>,
+) {
+  var b = End.new(Settings { ..usual, max_message_size: 2 })
+  for i, (run, number, bits) in commands {
+    message = bits.map(bit => u8(bit))
+    is_repeat = i > 0 and commands[i] == commands[i - 1]
+    b.feed(command_on_lead(run, number, message).repeat(2))
+    expected: List<Text> = if is_repeat { [] } else { ["command {message.utf8_lossy()}"] }
+    expect b.told() == expected and b.written() == confirmation_on_lead(run, number).repeat(2)
+  }
+}

@@ -23,7 +23,7 @@ pub data Model {
   try_times: List<Int> = [],
   tried_numbers: List<Int> = [],
   unconfirmed: (Int, List<u8>)? = none,
-  handed_ids: List<List<u8>> = [],
+  handed: List<List<u8>> = [],
   unfinished: List<Arrival> = [],
   counts: Counts = Counts {},
 }
@@ -105,8 +105,8 @@ fn Model.receive(edit self, bytes: [u8]) -> List<Seen> {
     @counts.too_long += 1
   } else if kind == 0xf6 and bytes.size >= 13 {
     confirmation = write(concat([[0xf7], bytes[1..13]]))
-    if not @handed_ids.has(copy bytes[1..13]) {
-      @handed_ids.push(copy bytes[1..13])
+    if @handed.last() != some(copy bytes) {
+      @handed.push(copy bytes)
       return [:command(copy bytes[13..]), confirmation]
     }
 

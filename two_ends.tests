@@ -83,8 +83,8 @@ fn End.feed(edit self, fragment: [u8]) {
   @note(seen, expected)
 }
 
-fn End.restart(edit self) {
-  settings = Settings { ..@model.settings, run: @model.settings.run +% 1 }
+fn End.restart(edit self, run: u32) {
+  settings = Settings { ..@model.settings, run }
   @link = Link.new(settings)
   @model = Model { settings }
   @run_start = @handed.size
@@ -129,17 +129,26 @@ fn End.damage_lead(edit self, edit rng: random.Rng) {
   }
 }
 
+// If a run number is reused, a confirmation from the old run can't be told from one of the new.
+fn empty_lead(edit near: End, edit far: End) {
+  far.feed([0])
+  near.in_flight.clear()
+  far.in_flight.clear()
+}
+
 fn take_step(edit near: End, edit far: End, edit rng: random.Rng) {
-  match rng.below(56) {
+  match rng.below(57) {
     0..=9 => near.send_command(concat([u16(near.given.size).le_bytes(), rng.bytes(rng.below(8))]))
     10..=12 => near.send_reading(rng.bytes(rng.below(10)))
     13..=22 => near.advance(rng.below(6))
     23..=27 => near.damage_lead(edit rng)
-    28 => {
+    28..=29 => {
       expect_rules(far, near)
-      near.restart()
+      is_reused = rng.chance(0.5)
+      if is_reused { empty_lead(edit near, edit far) }
+      near.restart(near.model.settings.run + (if is_reused { 0 } else { 1 }))
     }
-    29..=34 => near.retry()
+    30..=35 => near.retry()
     else => {
       fragment = copy near.in_flight.first_items(rng.below(100))
       near.in_flight.remove_range(0, fragment.size)
