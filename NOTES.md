@@ -40,7 +40,7 @@ None.
 - A retry is refused as nothing to retry if no command has been unconfirmed in this run, or if the link has accepted a command or a retry since the latest was.
 - A confirmation of any try of the command that's on its way confirms it, even a try from before a retry. Any other confirmation changes nothing, and isn't counted or kept for a later retry.
 - The limit counts the program's own bytes. A message over it is refused as too long, and otherwise a command is refused if the queue is full. A refusal changes nothing, and uses no number.
-- A command is handed over and then confirmed, in the same call. A repeat is a command with the run and number of the last one that was handed over. It's confirmed again, but not handed over.
+- A command is handed over and then confirmed, in the same call. A repeat is a command with the run, number and bytes of the last one that was handed over. It's confirmed again, but not handed over.
 - A message over the receiver's limit is dropped as too long, and isn't confirmed. An intact frame that isn't in the link's format is a stray, unless it's longer than any that the link accepts, and then it's too long.
 - A plain frame that's in the link's format is taken for the link's.
 - Once a link has been told that its own whole wait has passed since it was last fed a byte, any unfinished frame is spoiled, with all that follows up to the next zero. It's counted once, as malformed whatever its length, when that zero arrives. An empty fragment doesn't end a silence.

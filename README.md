@@ -114,7 +114,11 @@ From there it's like any other command. It takes a place in the queue, has all i
 **Retry before you give the link another command.** A newer one goes out at once, and after it the older could be handed over out of order or twice. So there's nothing to retry if the link has accepted a command or a retry since the latest was unconfirmed, or if none has been in this run. Readings, refused commands and whatever the link receives make no difference.
 
 ### Restarts and numbering
-Either end may start again, and the other just carries on. Each start needs a 32-bit run number that this end has never used, or its new commands could be taken for repeats, or confirmed by old confirmations. The two ends may have the same one.
+Either end may start again, and the other just carries on. Each start needs a 32-bit run number that this end has never used. The two ends may have the same one.
+
+A command is a repeat only if its run, number and bytes all match the last one that was handed over. Even so, **with a reused run number, a command can be confirmed and never handed over:**
+- If it has the same number and bytes as the last one that was handed over, it's taken for a repeat.
+- A confirmation has only a run and a number. So a late one from the earlier run confirms the new command of that number, even if that was lost.
 
 **A restarted receiver remembers nothing, so it may be handed a command that its earlier run had.** That can happen if it restarts while the sender is still trying, or at any time before a retry. Prefer commands that are safe to repeat, such as "ramp to 1222 C" and not "go up 10 C".
 

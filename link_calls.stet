@@ -57,6 +57,15 @@ pub spec fn has_same_wait(end: Protocol, before: Protocol) -> Bool {
   end.tries_made == before.tries_made and end.wait_left_ms == before.wait_left_ms
 }
 
+spec fn has_same_last_handed(end: Protocol, before: Protocol) -> Bool {
+  end.last_handed == before.last_handed
+    and end.last_handed_bytes.message() == before.last_handed_bytes.message()
+}
+
+pub spec fn is_last_handed(end: Protocol, id: Id, message: [u8]) -> Bool {
+  end.last_handed == id and end.last_handed_bytes.message() == message
+}
+
 pub fn send_reading(end: Protocol, message: [u8], edit did: Did) {
   require did == Did {}
   claim if message.size > end.settings.max_message_size { fails :too_long } else { succeeds }
@@ -89,7 +98,7 @@ pub fn send_command(edit end: Protocol, message: [u8], edit did: Did) -> Size {
   }
 
   claim did == Did { tries: did.tries }
-  claim end.settings == before.settings and end.last_handed == before.last_handed
+  claim end.settings == before.settings and has_same_last_handed(end, before)
 
   end.send_command(message, action => did.note(action))
 }
@@ -109,7 +118,7 @@ pub fn retry(edit end: Protocol, edit did: Did) -> Size {
 
   claim did == Did { tries: did.tries }
   claim end.given == before.given
-  claim end.settings == before.settings and end.last_handed == before.last_handed
+  claim end.settings == before.settings and has_same_last_handed(end, before)
 
   end.retry(action => did.note(action))
 }
@@ -142,7 +151,7 @@ pub fn advance(edit end: Protocol, elapsed_ms: Milliseconds) -> Did {
 
   claim result == Did { tries: result.tries, reports: result.reports }
   claim end.given == before.given and end.last_tried == before.last_tried
-  claim end.settings == before.settings and end.last_handed == before.last_handed
+  claim end.settings == before.settings and has_same_last_handed(end, before)
 
   var did = Did {}
   end.advance(elapsed_ms, action => did.note(action))
@@ -161,7 +170,8 @@ pub fn receive(edit end: Protocol, incoming: Packet?) -> Did {
     some(:reading(message)) if message.size <= limit => result == Did { handed_readings: [message] }
     some(:command(id, message)) if message.size <= limit => {
       result.confirmations == [id]
-        and result.handed_commands == (if before.last_handed == id { [] } else { [message] })
+        and result.handed_commands
+          == (if is_last_handed(before, id, message) { [] } else { [message] })
         and result == Did { confirmations: [id], handed_commands: result.handed_commands }
     }
     some(:confirmation(_)) if is_confirmed => {
@@ -182,7 +192,12 @@ pub fn receive(edit end: Protocol, incoming: Packet?) -> Did {
   }
 
   claim is_confirmed or (has_same_commands(end, before) and has_same_wait(end, before))
-  claim end.last_handed == if result.confirmations is [id] { some(id) } else { before.last_handed }
+  claim if incoming is some(:command(id, message)) and message.size <= limit {
+    is_last_handed(end, id, message)
+  } else {
+    has_same_last_handed(end, before)
+  }
+
   claim end.settings == before.settings and end.given == before.given
 
   var did = Did {}

@@ -2,7 +2,7 @@
 // delay any packet, and proves the rules for one end's commands after any series of steps. The
 // other end's commands are the same case, with the names swapped.
 import ./link { Milliseconds, Outcome, Settings }
-import ./link_calls { Command, Did, number_at }
+import ./link_calls { Command, Did, is_last_handed, number_at }
 import ./packet { Id, Packet }
 import ./protocol { Protocol }
 
@@ -57,12 +57,12 @@ pub type History {
     }
   claim @log.fits_lead(@tries_passed)
   claim @handed_before_run <= @log.handed.size
-    and @receiver.last_handed
-      == if @handed_before_run < @log.handed.size {
-        some(@log.handed[@log.handed.size - 1].id)
-      } else {
-        none
-      }
+    and if @handed_before_run < @log.handed.size {
+      last = @log.handed[@log.handed.size - 1]
+      is_last_handed(@receiver, last.id, last.message)
+    } else {
+      @receiver.last_handed is none
+    }
 
 // The first command was given before the second.
 spec fn is_before(runs: Map<u32, Size>, first: Id, second: Id) -> Bool {

@@ -4,7 +4,7 @@ must only panic explicitly
 
 import ./link { Event, Milliseconds, NothingToRetry, Refusal, Settings }
 import ./packet { Id, Packet }
-import ./ring { Ring }
+import ./ring { Ring, Slot }
 
 pub type Action = send(Packet) | tell(Event)
 
@@ -24,7 +24,9 @@ pub type Protocol {
   pub readonly can_retry: Bool = false,
 
   // The lead keeps its order, and a sender never goes back, so only this command can come again.
+  // Its bytes tell it from another with the same id, whose sender reused a run number.
   pub readonly last_handed: Id? = none,
+  pub readonly last_handed_bytes: Slot,
 
   pub readonly resends: Size = 0,
   pub readonly repeats: Size = 0,
@@ -35,6 +37,7 @@ pub type Protocol {
 }
   claim @queue.size <= @given and @queue.max_message_size == @settings.max_message_size
   claim @queue.capacity() == @settings.queue_size
+  claim @last_handed_bytes.capacity() == @settings.max_message_size
   claim @last_tried <= @given - max(@queue.size - 1, 0)
   claim if @can_retry { @queue.size == 0 and @given > 0 }
 
@@ -45,7 +48,11 @@ pub spec fn Protocol.max_packet_size(self) -> Int {
 pub fn Protocol.new(settings: Settings) -> Protocol {
   require settings.queue_size > 0
 
-  Protocol { settings, queue: Ring.new(settings.queue_size, settings.max_message_size) }
+  Protocol {
+    settings,
+    queue: Ring.new(settings.queue_size, settings.max_message_size),
+    last_handed_bytes: Slot.new(settings.max_message_size),
+  }
 }
 
 pub fn Protocol.send_reading(self, message: [u8], act: fn(Action)) fails Refusal {
@@ -81,8 +88,14 @@ pub fn Protocol.receive(edit self, incoming: Packet?, act: fn(Action)) {
     some(:reading(message) | :command(_, message)) if @is_too_long(message) => count(edit @too_long)
     some(:reading(message)) => act(:tell(:reading(message)))
     some(:command(id, message)) => {
-      if @last_handed == id { count(edit @repeats) } else { act(:tell(:command(message))) }
-      @last_handed = id
+      if @last_handed == id and @last_handed_bytes.message() == message {
+        count(edit @repeats)
+      } else {
+        @last_handed = id
+        @last_handed_bytes.store(message)
+        act(:tell(:command(message)))
+      }
+
       act(:send(:confirmation(id)))
     }
     some(:confirmation(id)) => if @queue.size > 0 and id == @oldest_id() {

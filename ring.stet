@@ -2,7 +2,22 @@
 
 must only panic explicitly
 
-type Slot { bytes: List<u8>, size: Size = 0 } where size <= bytes.size
+// Room for one message.
+pub type Slot { bytes: List<u8>, size: Size = 0 } where size <= bytes.size
+
+pub fn Slot.new(capacity: Size) -> Slot { Slot { bytes: List.filled(capacity, u8(0)) } }
+
+pub fn Slot.capacity(self) -> Size { @bytes.size }
+
+pub fn Slot.message(self) -> [u8] { @bytes[..@size] }
+
+pub fn Slot.store(edit self, message: [u8]) {
+  require message.size <= @capacity()
+  claim @message() == message and @capacity() == (old self).capacity()
+
+  @bytes[..message.size].copy_from(message)
+  @size = message.size
+}
 
 pub type Ring {
   pub readonly max_message_size: Size,
@@ -28,7 +43,7 @@ pub fn Ring.new(capacity: Size, max_message_size: Size) -> Ring {
   require capacity > 0
   claim result.messages() == [] and result.capacity() == capacity
 
-  slots = List.filled_by(capacity, _ => Slot { bytes: List.filled(max_message_size, u8(0)) })
+  slots = List.filled_by(capacity, _ => Slot.new(max_message_size))
   Ring { max_message_size, slots }
 }
 
@@ -39,17 +54,14 @@ pub fn Ring.message(self, index: Size) -> [u8] {
   require index < @size
   claim result == @messages()[index]
 
-  slot = @slots[@slot_of(index)]
-  slot.bytes[..slot.size]
+  @slots[@slot_of(index)].message()
 }
 
 pub fn Ring.push(edit self, message: [u8]) {
   require not @is_full(), message.size <= @max_message_size
   claim @messages() == (old self).messages() + [message]
 
-  edit slot = @slots[@slot_of(@size)]
-  slot.bytes[..message.size].copy_from(message)
-  slot.size = message.size
+  @slots[@slot_of(@size)].store(message)
   @size += 1
 }
 
