@@ -21,6 +21,9 @@ pub data Settings {
   wait_ms: Milliseconds,   // How long a try waits for its confirmation, or a frame for a byte.
   tries: Size,
   run: u32,  // This end must never have used it before.
+
+  // After each unconfirmed command, refuse new ones until `resume`, so that no step is skipped.
+  halts: Bool = false,
 }
 
 pub type BadSetting = zero_queue_size | zero_wait | zero_tries

@@ -640,3 +640,12 @@ test "each command that's confirmed is handed over, unless it's the last one all
     expect b.told() == expected and b.written() == confirmation_on_lead(run, number).repeat(2)
   }
 }
+
+test "a long schedule" {
+  var a = End.new(Settings { ..usual, halts: true })
+  for message in ["a", "b", "c"] { _ = a.command(message) }
+  expect a.command("d") fails :queue_full
+  a.lose_tries()
+  expect a.told() == ["1 unconfirmed", "2 unsent", "3 unsent"]
+  expect a.command("d") fails _
+}
