@@ -649,3 +649,29 @@ test "a long schedule" {
   expect a.told() == ["1 unconfirmed", "2 unsent", "3 unsent"]
   expect a.command("d") fails _
 }
+
+type Turn = offer | carry | carry_back | lose | lose_back | wait | retry
+
+test "a link that halts skips no step, though its program ignores every outcome" (
+  turns: List<Turn>,
+) {
+  settings = Settings { ..usual, queue_size: 2, tries: 1, halts: true }
+  var a = End.new(settings), b = End.new(), next_step = 0
+  for turn in turns.repeat(4) {
+    match turn {
+      :offer => {
+        _ = a.command("step {next_step}") catch _ { continue }
+        next_step += 1
+      }
+      :carry => b.feed(a.written())
+      :carry_back => a.feed(b.written())
+      :lose => _ = a.written()
+      :lose_back => _ = b.written()
+      :wait => a.advance(100)
+      :retry => _ = a.retry() catch _ { continue }
+    }
+  }
+
+  handed = b.told()
+  expect handed == List.filled_by(handed.size, step => "command step {step}")
+}
