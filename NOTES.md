@@ -15,6 +15,7 @@ None.
 9. Once made, a link allocates nothing, even for a retry, and no bytes from the lead can crash or hang it.
 10. A retried command has exactly the bytes and the number that it first had.
 11. A link never acts on a frame with a whole wait of silence inside it. For a link, such a stall is damage.
+12. A halted link accepts no new command.
 
 ## Other rules
 ### Plain framing
@@ -35,11 +36,12 @@ None.
 - A reading goes out at once and only once, even while commands wait. One of 8 bytes takes at most 16 on the lead.
 - Commands are copied into the queue and numbered from 1. Only the oldest is on its way, and it takes a place in the queue too.
 - A command's first try goes out at once. The next goes out when a whole wait has passed since the last, and time beyond that wait isn't carried over.
-- Each command gets one outcome each time that it's queued, in the queue's order. It's *confirmed* when its confirmation arrives, *unconfirmed* a whole wait after its last try, or *unsent* at that moment if it was queued behind an unconfirmed one. Later commands go out as usual.
+- Each command gets one outcome each time that it's queued, in the queue's order. It's *confirmed* when its confirmation arrives, *unconfirmed* a whole wait after its last try, or *unsent* at that moment if it was queued behind an unconfirmed one. Later commands go out as usual, unless the link is halted.
+- A link halts only if it's set to. Each time that it reports a command unconfirmed, it's halted until it's resumed, even if a retry is confirmed meanwhile. Readings, retries and receiving go on. Resuming is always allowed, and changes nothing else.
 - A retry puts the command that was most recently unconfirmed in the queue again, and returns its number. It uses no new number. The command has all its tries and whole waits afresh, and each of those tries counts as a resend. Unsent commands stay abandoned.
 - A retry is refused as nothing to retry if no command has been unconfirmed in this run, or if the link has accepted a command or a retry since the latest was.
 - A confirmation of any try of the command that's on its way confirms it, even a try from before a retry. Any other confirmation changes nothing, and isn't counted or kept for a later retry.
-- The limit counts the program's own bytes. A message over it is refused as too long, and otherwise a command is refused if the queue is full. A refusal changes nothing, and uses no number.
+- The limit counts the program's own bytes. A message over it is refused as too long, and otherwise a command is refused if the link is halted, or else if the queue is full. A refusal changes nothing, and uses no number.
 - A command is handed over and then confirmed, in the same call. A repeat is a command with the run, number and bytes of the last one that was handed over. It's confirmed again, but not handed over.
 - A message over the receiver's limit is dropped as too long, and isn't confirmed. An intact frame that isn't in the link's format is a stray, unless it's longer than any that the link accepts, and then it's too long.
 - A plain frame that's in the link's format is taken for the link's.

@@ -81,8 +81,9 @@ fn handle(event: Event, edit lead: List<u8>) {
 |-|-|
 | `Link.new(settings)` | Allocates all that the link will need. Fails with a `BadSetting` if the queue size, the wait or the tries is zero. |
 | `link.send_reading(message, handle)` | Writes a reading, even while commands wait. Fails with `:too_long` if it's over the limit. |
-| `link.send_command(message, handle)` | Copies a command into the queue, and returns its number, from 1. Fails with `:too_long`, or else `:queue_full`, and then changes nothing. |
+| `link.send_command(message, handle)` | Copies a command into the queue, and returns its number, from 1. Fails with the first that applies of `:too_long`, `:halted` and `:queue_full`, and then changes nothing. |
 | `link.retry(handle)` | Puts the latest unconfirmed command [in the queue again](#trying-again), and returns its number. Fails with `NothingToRetry`, and then changes nothing. |
+| `link.resume()` | Lets a [halted](#halting) link accept commands again. It's always allowed, and changes nothing else. |
 | `link.feed(fragment, handle)` | Takes bytes from the lead. It hands over each message, confirms each command, and takes in confirmations. |
 | `link.advance(elapsed_ms, handle)` | Says how much time has passed since the last `advance`. If a whole wait has passed since a try, it writes one more or gives up. The time also counts as [silence](#silence-inside-a-frame). |
 | `link.counts()` | The `resends`, `repeats` and `strays`, and the frames that were `malformed`, `too_long` or had a `bad_checksum`. `dropped()` adds up the last three. |
@@ -99,7 +100,7 @@ Only the oldest command is on its way, and it takes a place in the queue too. Ea
 | `:unconfirmed` | A whole wait passed after its last try. A late confirmation changes nothing, unless a retry has put it on its way again. | Perhaps, and a slow lead may still bring it |
 | `:unsent` | It was queued behind an unconfirmed one, and is abandoned at that moment. | No |
 
-Commands that are given after that go out as usual. A message over the receiver's limit is dropped as too long and isn't confirmed, so give both ends the same limit.
+Commands that are given after that go out as usual, unless the link [halts](#halting). A message over the receiver's limit is dropped as too long and isn't confirmed, so give both ends the same limit.
 
 ### Silence inside a frame
 For a link, a stall inside a frame is damage. Once it has been told that a whole wait (its own) has passed since it was last fed a byte, any unfinished frame is spoiled, along with whatever follows up to the next zero. It's counted once, as malformed whatever its length, when that zero arrives. An empty fragment doesn't end a silence, and a silence between frames does no harm.
@@ -112,6 +113,11 @@ For a "Try again" button, call `link.retry`. The link has kept the command that 
 From there it's like any other command. It takes a place in the queue, has all its tries and whole waits afresh, and may be retried again if it's unconfirmed again. Each of its new tries counts as a resend, including the first. A confirmation of any of its tries, old or new, confirms it, unless that arrived before the retry. Unsent commands stay abandoned.
 
 **Retry before you give the link another command.** A newer one goes out at once, and after it the older could be handed over out of order or twice. So there's nothing to retry if the link has accepted a command or a retry since the latest was unconfirmed, or if none has been in this run. Readings, refused commands and whatever the link receives make no difference.
+
+### Halting
+**For a schedule, set `halts: true`.** A link only abandons what's in its queue, so without it, a longer schedule can go on with steps missing. It's off unless you ask for it.
+
+Each time such a link reports a command unconfirmed, it's halted, and refuses new commands as `:halted`. Readings, retries and receiving go on as usual. It stays halted until you call `link.resume`, even if a retry is confirmed meanwhile, since the unsent steps are still missing. To carry on, retry until the command is confirmed, resume, and give the rest again from the step after it. A link that has started again isn't halted.
 
 ### Restarts and numbering
 Either end may start again, and the other just carries on. Each start needs a 32-bit run number that this end has never used. The two ends may have the same one.

@@ -38,12 +38,13 @@ BadSetting is Shown {
   }
 }
 
-pub type Refusal = too_long | queue_full
+pub type Refusal = too_long | halted | queue_full
 
 Refusal is Shown {
   fn text(self) -> Text {
     match self {
       :too_long => "the message is over the link's limit"
+      :halted => "the link is halted, since a command was unconfirmed"
       :queue_full => "the link's queue of commands is full"
     }
   }
@@ -120,6 +121,9 @@ pub fn Link.send_command(edit self, message: [u8], handle: fn(Event)) -> Size fa
 pub fn Link.retry(edit self, handle: fn(Event)) -> Size fails NothingToRetry {
   @protocol.retry(action => perform(action, edit @buffer, handle))
 }
+
+// Lets a halted link accept commands again. It's always allowed, and changes nothing else.
+pub fn Link.resume(edit self) { @protocol.resume() }
 
 // Takes the next bytes from the lead.
 pub fn Link.feed(edit self, fragment: [u8], handle: fn(Event)) {

@@ -642,12 +642,55 @@ test "each command that's confirmed is handed over, unless it's the last one all
 }
 
 test "a long schedule" {
-  var a = End.new(Settings { ..usual, halts: true })
+  halts = each(true, false)
+  var a = End.new(if halts { Settings { ..usual, halts } } else { usual }), b = End.new()
   for message in ["a", "b", "c"] { _ = a.command(message) }
   expect a.command("d") fails :queue_full
   a.lose_tries()
   expect a.told() == ["1 unconfirmed", "2 unsent", "3 unsent"]
-  expect a.command("d") fails _
+  if not halts {
+    expect a.command("d") == 4
+    settle(edit a, edit b)
+    expect b.told() == ["command d"] and a.told() == ["4 confirmed"]
+    return
+  }
+
+  expect a.command("d") fails :halted
+  expect a.written() == [] and a.retry() == 1
+  settle(edit a, edit b)
+  expect a.told() == ["1 confirmed"]
+  expect a.command("d") fails :halted
+
+  a.link.resume()
+  for message in ["b", "c", "d"] { _ = a.command(message) }
+  settle(edit a, edit b)
+  expect a.told() == ["4 confirmed", "5 confirmed", "6 confirmed"]
+  expect b.told() == ["command a", "command b", "command c", "command d"]
+}
+
+test "while halted" {
+  var a = End.new(Settings { ..usual, queue_size: 1, halts: true }), b = End.new()
+  _ = a.command("a")
+  a.link.resume()
+  a.lose_tries()
+  expect a.told() == ["1 unconfirmed"] and a.retry() == 1
+  expect a.command("b") fails :halted
+  expect a.command("x".repeat(33)) fails :too_long
+  a.link.resume()
+  expect a.command("b") fails :queue_full
+  a.lose_tries()
+  expect a.told() == ["1 unconfirmed"]
+  expect a.command("b") fails :halted
+
+  a.reading("20 C")
+  _ = b.command("door open")
+  settle(edit a, edit b)
+  expect a.told() == ["command door open"] and b.told() == ["reading 20 C", "1 confirmed"]
+
+  a.link.resume()
+  expect a.retry() == 1
+  settle(edit a, edit b)
+  expect b.told() == ["command a"] and a.told() == ["1 confirmed"]
 }
 
 type Turn = offer | carry | carry_back | lose | lose_back | wait | retry

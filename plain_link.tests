@@ -23,6 +23,7 @@ pub data Model {
   try_times: List<Int> = [],
   tried_numbers: List<Int> = [],
   unconfirmed: (Int, List<u8>)? = none,
+  is_halted: Bool = false,
   handed: List<List<u8>> = [],
   unfinished: List<Arrival> = [],
   counts: Counts = Counts {},
@@ -35,6 +36,7 @@ pub fn Model.send_reading(self, message: [u8]) -> List<Seen> {
 
 pub fn Model.send_command(edit self, message: [u8]) -> List<Seen> {
   if message.size > @settings.max_message_size { return [:refused("too_long")] }
+  if @is_halted { return [:refused("halted")] }
   if @queue.size == @settings.queue_size { return [:refused("queue_full")] }
   @queue.push((@next_number, copy message))
   @next_number += 1
@@ -51,6 +53,8 @@ pub fn Model.retry(edit self) -> List<Seen> {
   [@next_try(), :numbered(number)]
 }
 
+pub fn Model.resume(edit self) { @is_halted = false }
+
 pub fn Model.advance(edit self, elapsed_ms: Int) -> List<Seen> {
   @now += elapsed_ms
   last_try = @try_times.last() else return []
@@ -60,6 +64,7 @@ pub fn Model.advance(edit self, elapsed_ms: Int) -> List<Seen> {
   var seen: List<Seen> = [:outcome(@queue[0].0, :unconfirmed)]
   for (number, _) in @queue[1..] { seen.push(:outcome(number, :unsent)) }
   @unconfirmed = @queue[0]
+  @is_halted = @settings.halts
   @queue = []
   @try_times = []
   seen

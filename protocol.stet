@@ -23,6 +23,9 @@ pub type Protocol {
   // hand it over out of order or twice, so there's nothing to retry.
   pub readonly can_retry: Bool = false,
 
+  // Only `resume` ends a halt. After a confirmed retry, the unsent commands are still missing.
+  pub readonly is_halted: Bool = false,
+
   // The lead keeps its order, and a sender never goes back, so only this command can come again.
   // Its bytes tell it from another with the same id, whose sender reused a run number.
   pub readonly last_handed: Id? = none,
@@ -62,6 +65,7 @@ pub fn Protocol.send_reading(self, message: [u8], act: fn(Action)) fails Refusal
 
 pub fn Protocol.send_command(edit self, message: [u8], act: fn(Action)) -> Size fails Refusal {
   if @is_too_long(message) { fail :too_long }
+  if @is_halted { fail :halted }
   if @queue.is_full() { fail :queue_full }
 
   count(edit @given)
@@ -80,6 +84,8 @@ pub fn Protocol.retry(edit self, act: fn(Action)) -> Size fails NothingToRetry {
   @try_oldest(1, act)
   @last_tried
 }
+
+pub fn Protocol.resume(edit self) { @is_halted = false }
 
 // Takes what was in an intact frame, which is none for a stray.
 pub fn Protocol.receive(edit self, incoming: Packet?, act: fn(Action)) {
@@ -141,6 +147,7 @@ fn Protocol.give_up(edit self, act: fn(Action)) {
   unsent_count = @queue.size - 1
   @queue.clear()
   @can_retry = true
+  if @settings.halts { @is_halted = true }
   act(:tell(:outcome(@last_tried, :unconfirmed)))
   for previous in @given - unsent_count..@given { act(:tell(:outcome(previous + 1, :unsent))) }
 }

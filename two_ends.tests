@@ -69,6 +69,11 @@ fn End.retry(edit self) {
   @note(seen, expected)
 }
 
+fn End.resume(edit self) {
+  @link.resume()
+  @model.resume()
+}
+
 fn End.advance(edit self, elapsed_ms: Size) {
   var seen = List<Seen>()
   @link.advance(elapsed_ms, event => seen.push(owned(event)))
@@ -137,7 +142,7 @@ fn empty_lead(edit near: End, edit far: End) {
 }
 
 fn take_step(edit near: End, edit far: End, edit rng: random.Rng) {
-  match rng.below(57) {
+  match rng.below(60) {
     0..=9 => near.send_command(concat([u16(near.given.size).le_bytes(), rng.bytes(rng.below(8))]))
     10..=12 => near.send_reading(rng.bytes(rng.below(10)))
     13..=22 => near.advance(rng.below(6))
@@ -149,6 +154,7 @@ fn take_step(edit near: End, edit far: End, edit rng: random.Rng) {
       near.restart(near.model.settings.run + (if is_reused { 0 } else { 1 }))
     }
     30..=35 => near.retry()
+    36..=38 => near.resume()
     else => {
       fragment = copy near.in_flight.first_items(rng.below(100))
       near.in_flight.remove_range(0, fragment.size)
@@ -164,6 +170,7 @@ fn small_settings(edit rng: random.Rng) -> Settings {
     wait_ms: 1 + rng.below(5),
     tries: 1 + rng.below(3),
     run: u32(rng.below(2)),
+    halts: rng.chance(0.5),
   }
 }
 

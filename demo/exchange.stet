@@ -65,6 +65,7 @@ fn take_turn(
     match refusal {
       :queue_full => return  // It's offered again on the next turn.
       :too_long => panic("a command is within the limit")
+      :halted => panic("the link isn't set to halt")
     }
   }
 
