@@ -36,6 +36,11 @@ fn End.advance(edit self, elapsed_ms: Milliseconds) {
   @link.advance(elapsed_ms, event => @log.note(event))
 }
 
+fn End.update(edit self, elapsed_ms: Milliseconds, bytes: [u8]) {
+  @advance(elapsed_ms)
+  @feed(bytes)
+}
+
 fn End.written(edit self) -> List<u8> { replace(edit @log.written, []) }
 
 fn End.told(edit self) -> List<Text> { replace(edit @log.told, []) }
@@ -717,4 +722,22 @@ test "a link that halts skips no step, though its program ignores every outcome"
 
   handed = b.told()
   expect handed == List.filled_by(handed.size, step => "command step {step}")
+}
+
+test "a busy program" {
+  var a = End.new(Settings { ..usual, tries: 1 }), b = End.new()
+  for message in ["a", "b"] { _ = a.command(message) }
+  b.feed(a.written())
+  expect b.told() == ["command a"]
+  if each(true, false) {
+    a.update(120, b.written())
+    expect a.told() == ["1 confirmed"] and a.written() == command_on_lead(7, 2, "b")
+    a.advance(99)
+    expect a.told() == []
+    a.advance(1)
+    expect a.told() == ["2 unconfirmed"]
+  } else {
+    a.update(120, reading_on_lead("20 C"))
+    expect a.told() == ["reading 20 C", "1 unconfirmed", "2 unsent"]
+  }
 }
