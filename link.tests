@@ -741,3 +741,20 @@ test "a busy program" {
     expect a.told() == ["reading 20 C", "1 unconfirmed", "2 unsent"]
   }
 }
+
+test "a perfect lead confirms each command at its first try, however busy the programs are" (
+  pauses: List<(Milliseconds, Milliseconds)>,
+) {
+  for tries in 1..=2 {
+    settings = Settings { ..usual, queue_size: pauses.size + 1, tries }
+    var a = End.new(settings), b = End.new(settings)
+    for _ in pauses { _ = a.command("hold") }
+    for i, (a_pause, b_pause) in pauses {
+      b.update(b_pause, a.written())
+      a.update(a_pause, b.written())
+      expect b.told() == ["command hold"] and a.told() == ["{i + 1} confirmed"]
+    }
+
+    expect a.link.counts() == Counts {} and b.link.counts() == Counts {}
+  }
+}
