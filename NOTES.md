@@ -46,6 +46,7 @@ None.
 - A message over the receiver's limit is dropped as too long, and isn't confirmed. An intact frame that isn't in the link's format is a stray, unless it's longer than any that the link accepts, and then it's too long.
 - A plain frame that's in the link's format is taken for the link's.
 - Once a link has been told that its own whole wait has passed since it was last fed a byte, any unfinished frame is spoiled, with all that follows up to the next zero. It's counted once, as malformed whatever its length, when that zero arrives. An empty fragment doesn't end a silence.
+- When the time and the bytes are given together, the time first counts as silence. Then the bytes are taken in. Last, the time counts against the try that was waiting before the call, if it still is, and never against a newer one.
 - Crackle on an idle lead doesn't spoil the link's next frame.
 - Either end may restart with a new run number. New commands are never taken for repeats, or confirmed by an earlier run's confirmations. A restarted receiver may be handed a command that its earlier run had.
 - Command numbers never wrap. Like a count, they panic at 2^56.

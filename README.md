@@ -58,11 +58,11 @@ fn main() {
   // The first try is lost, so another goes out when its wait is over.
   _ = controller.send_command("hold", event => handle(event, edit to_kiln))
   to_kiln.clear()
-  controller.advance(100, event => handle(event, edit to_kiln))
+  controller.update(100, [], event => handle(event, edit to_kiln))
 
-  kiln.feed(to_kiln, event => handle(event, edit to_controller))  // command: hold
+  kiln.update(100, to_kiln, event => handle(event, edit to_controller))  // command: hold
   kiln.send_reading("1222 C", event => handle(event, edit to_controller))
-  controller.feed(to_controller, event => handle(event, edit to_kiln))
+  controller.update(0, to_controller, event => handle(event, edit to_kiln))
   // command 1 is confirmed
   // reading: 1222 C
 }
@@ -84,13 +84,16 @@ fn handle(event: Event, edit lead: List<u8>) {
 | `link.send_command(message, handle)` | Copies a command into the queue, and returns its number, from 1. Fails with the first that applies of `:too_long`, `:halted` and `:queue_full`, and then changes nothing. |
 | `link.retry(handle)` | Puts the latest unconfirmed command [in the queue again](#trying-again), and returns its number. Fails with `NothingToRetry`, and then changes nothing. |
 | `link.resume()` | Lets a [halted](#halting) link accept commands again. It's always allowed, and changes nothing else. |
+| `link.update(elapsed_ms, fragment, handle)` | Takes the time that has passed and the bytes that arrived in it, together. **Prefer it to the next two.** |
 | `link.feed(fragment, handle)` | Takes bytes from the lead. It hands over each message, confirms each command, and takes in confirmations. |
-| `link.advance(elapsed_ms, handle)` | Says how much time has passed since the last `advance`. If a whole wait has passed since a try, it writes one more or gives up. The time also counts as [silence](#silence-inside-a-frame). |
+| `link.advance(elapsed_ms, handle)` | Says how much time has passed since the link was last told. If a whole wait has passed since a try, it writes one more or gives up. The time also counts as [silence](#silence-inside-a-frame). |
 | `link.counts()` | The `resends`, `repeats` and `strays`, and the frames that were `malformed`, `too_long` or had a `bad_checksum`. `dropped()` adds up the last three. |
 
 `handle` is given each `Event`. Its bytes are only lent, and it has to catch its own failures. It can't call the link, so to answer a message, keep it until the call returns.
 
-The link reads no clock, and counts all of an `advance` against the try that's waiting. So call it often, or at least just before each `send_command`, `retry` and `feed`. Make the wait longer than a round trip, including any readings that are ahead on the lead.
+The link reads no clock. So call `update` often, even with no bytes, and just before each `send_command` and `retry`. Give it all the bytes that have arrived. Make the wait longer than a round trip, including any readings that are ahead on the lead.
+
+In an `update`, the time first counts as silence. Then the bytes are taken in. Last, the time counts against the try that was waiting before the call, if it still is, and never against a newer one. So a confirmation that came while your program was busy still counts, where a separate `advance` and `feed`, in either order, could abandon the queue. **A long pause inside a frame still spoils it,** even if the pause was your program's and not the lead's.
 
 Only the oldest command is on its way, and it takes a place in the queue too. Each gets one outcome, in order, and one more for each retry:
 
@@ -105,7 +108,7 @@ Commands that are given after that go out as usual, unless the link [halts](#hal
 ### Silence inside a frame
 For a link, a stall inside a frame is damage. Once it has been told that a whole wait (its own) has passed since it was last fed a byte, any unfinished frame is spoiled, along with whatever follows up to the next zero. It's counted once, as malformed whatever its length, when that zero arrives. An empty fragment doesn't end a silence, and a silence between frames does no harm.
 
-**A receiver must be told the time too,** even if it never sends a command. Otherwise a command that lost only its last zero is handed over when the next zero comes, even a day later.
+**A receiver must be told the time too,** even if it never sends a command. Otherwise a command that lost only its last zero is handed over when the next zero comes, even a day later. The link can't see a silence inside one fragment, so feed it bytes as they arrive.
 
 ### Trying again
 For a "Try again" button, call `link.retry`. The link has kept the command that it most recently reported as unconfirmed, and writes it at once, with the same bytes and number. If the receiver's run already has it, it's confirmed, and isn't handed over again.

@@ -37,8 +37,7 @@ fn End.advance(edit self, elapsed_ms: Milliseconds) {
 }
 
 fn End.update(edit self, elapsed_ms: Milliseconds, bytes: [u8]) {
-  @advance(elapsed_ms)
-  @feed(bytes)
+  @link.update(elapsed_ms, bytes, event => @log.note(event))
 }
 
 fn End.written(edit self) -> List<u8> { replace(edit @log.written, []) }
@@ -521,8 +520,13 @@ test "a command that lost its last zero isn't handed over a day later" {
 
   a.advance(day_ms - 300)
   a.reading("20 C")
-  b.advance(day_ms)
-  b.feed(a.written())
+  if each(true, false) {
+    b.advance(day_ms)
+    b.feed(a.written())
+  } else {
+    b.update(day_ms, a.written())
+  }
+
   expect b.told() == ["reading 20 C"] and b.written() == []
   expect b.link.counts() == Counts { malformed: 1 }
 
@@ -533,6 +537,7 @@ test "a command that lost its last zero isn't handed over a day later" {
 
 test "a frame of any kind is acted on just if no whole wait of silence is inside it" (
   pauses: [u8; 3],
+  is_together: Bool,
 ) {
   silence_ms = pauses.sum(pause => Int(pause))
   frames = [
@@ -547,8 +552,13 @@ test "a frame of any kind is acted on just if no whole wait of silence is inside
         var end = End.new(Settings { ..usual, wait_ms })
         _ = end.command("a")
         end.feed(bytes[..cut])
-        for pause in pauses { end.advance(pause) }
-        end.feed(bytes[cut..])
+        if is_together {
+          for pause in pauses[..2] { end.update(pause, []) }
+          end.update(pauses[2], bytes[cut..])
+        } else {
+          for pause in pauses { end.advance(pause) }
+          end.feed(bytes[cut..])
+        }
 
         // The first byte is the zero in front of the frame.
         if cut > 1 and silence_ms >= wait_ms {
@@ -757,4 +767,34 @@ test "a perfect lead confirms each command at its first try, however busy the pr
 
     expect a.link.counts() == Counts {} and b.link.counts() == Counts {}
   }
+}
+
+test "together, at the edges" {
+  var a = End.new(), b = End.new()
+  _ = a.command("a")
+  first_try = a.written()
+  a.update(60, reading_on_lead("20 C"))
+  expect a.told() == ["reading 20 C"] and a.written() == []
+  a.update(40, [])
+  expect a.log.written == first_try
+
+  b.feed(a.written())
+  confirmation = b.written()
+  expect b.told() == ["command a"] and confirmation.size == 20
+  a.feed(confirmation[..10])
+  a.update(10_000, confirmation[10..])
+  expect a.link.counts() == Counts { malformed: 1, resends: 2 }
+  expect a.told() == [] and a.log.written == first_try
+
+  b.update(10_000, a.written())
+  a.update(0, b.written())
+  expect a.told() == ["1 confirmed"]
+}
+
+test "the time that comes with a frame's first bytes isn't silence inside it" {
+  heat = command_on_lead(7, 1, "heat")
+  var b = End.new()
+  b.update(day_ms, heat[..10])
+  b.update(99, heat[10..])
+  expect b.told() == ["command heat"] and b.link.counts() == Counts {}
 }

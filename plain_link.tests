@@ -55,8 +55,16 @@ pub fn Model.retry(edit self) -> List<Seen> {
 
 pub fn Model.resume(edit self) { @is_halted = false }
 
-pub fn Model.advance(edit self, elapsed_ms: Int) -> List<Seen> {
+pub fn Model.advance(edit self, elapsed_ms: Int) -> List<Seen> { @update(elapsed_ms, []) }
+
+// A try that the bytes set off is stamped with the new time, so none of its wait has passed.
+pub fn Model.update(edit self, elapsed_ms: Int, fragment: [u8]) -> List<Seen> {
   @now += elapsed_ms
+  seen = @feed(fragment)
+  seen + @check_wait()
+}
+
+fn Model.check_wait(edit self) -> List<Seen> {
   last_try = @try_times.last() else return []
   if @now < last_try + @settings.wait_ms { return [] }
   if @try_times.size < @settings.tries { return [@next_try()] }

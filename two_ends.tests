@@ -88,6 +88,13 @@ fn End.feed(edit self, fragment: [u8]) {
   @note(seen, expected)
 }
 
+fn End.update(edit self, elapsed_ms: Size, fragment: [u8]) {
+  var seen = List<Seen>()
+  @link.update(elapsed_ms, fragment, event => seen.push(owned(event)))
+  expected = @model.update(elapsed_ms, fragment)
+  @note(seen, expected)
+}
+
 fn End.restart(edit self, run: u32) {
   settings = Settings { ..@model.settings, run }
   @link = Link.new(settings)
@@ -158,7 +165,7 @@ fn take_step(edit near: End, edit far: End, edit rng: random.Rng) {
     else => {
       fragment = copy near.in_flight.first_items(rng.below(100))
       near.in_flight.remove_range(0, fragment.size)
-      far.feed(fragment)
+      if rng.chance(0.25) { far.update(rng.below(6), fragment) } else { far.feed(fragment) }
     }
   }
 }
