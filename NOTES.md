@@ -44,7 +44,7 @@ None.
 - The limit counts the program's own bytes. A message over it is refused as too long, and otherwise a command is refused if the link is halted, or else if the queue is full. A refusal changes nothing, and uses no number.
 - A command is handed over and then confirmed, in the same call. A repeat is a command with the run, number and bytes of the last one that was handed over. It's confirmed again, but not handed over.
 - A message over the receiver's limit is dropped as too long, and isn't confirmed. An intact frame that isn't in the link's format is a stray, unless it's longer than any that the link accepts, and then it's too long.
-- A plain frame that's in the link's format is taken for the link's.
+- A plain frame that's in the link's format is taken for the link's. So is a frame inside a message, if damage puts a zero on each side of it. That's damage that passes the checksum, for rules 7 and 8.
 - Once a link has been told that its own whole wait has passed since it was last fed a byte, any unfinished frame is spoiled, with all that follows up to the next zero. It's counted once, as malformed whatever its length, when that zero arrives. An empty fragment doesn't end a silence.
 - When the time and the bytes are given together, the time first counts as silence. Then the bytes are taken in. Last, the time counts against the try that was waiting before the call, if it still is, and never against a newer one.
 - Crackle on an idle lead doesn't spoil the link's next frame.

@@ -144,6 +144,8 @@ The link writes a zero and then a plain frame, so crackle on an idle lead is dro
 
 A packet of over 250 bytes may take 1 more for each further 254. Any other intact frame is a stray, unless it's longer than a command could be, and then it's too long. A plain frame that happens to hold a packet is taken for one, but no UTF-8 text does.
 
+**Log or relay raw traffic as text, such as hex.** A message that holds a link's bytes can be obeyed after damage, far more often than once in four billion times. Say that a reading holds the 24 bytes that a link writes for the command "heat". If the 4th and 27th bytes on the lead short to zero, what lies between them is an intact frame, and the receiver is handed that command.
+
 ## The demo
     stet build demo/main.stet -o tmp/demo
     tmp/demo

@@ -798,3 +798,25 @@ test "the time that comes with a frame's first bytes isn't silence inside it" {
   b.update(99, heat[10..])
   expect b.told() == ["command heat"] and b.link.counts() == Counts {}
 }
+
+test "README.md's limit: a logged command can be obeyed after damage, but not if it's in hex" {
+  heat = command_on_lead(7, 1, "heat")
+  expect told_after_shorts(heat, [3, 26]) == ["command heat"]
+
+  hex = codec.hex(heat)
+  last = reading_on_lead(hex).size - 1
+  for first in 1..last {
+    for second in first..last { expect told_after_shorts(hex, [first, second]) == [] }
+  }
+}
+
+// Sends a reading over a lead that shorts the bytes at these places to zero.
+fn told_after_shorts(message: [u8], places: [Int]) -> List<Text> {
+  var a = End.new(Settings { ..usual, max_message_size: message.size })
+  var b = End.new(Settings { ..usual, max_message_size: message.size })
+  a.reading(message)
+  var bytes = a.written()
+  for place in places { bytes[place] = 0 }
+  b.feed(bytes)
+  b.told()
+}
