@@ -193,6 +193,7 @@ internal fn Decoder.is_in_frame(self) -> Bool { @filled > 0 }
 
 // Carries on as if the bytes since the last delimiter had never been fed, so they aren't counted.
 internal fn Decoder.forget_unfinished(edit self) {
+  proof laws.unfinished_can_go(@heard, @max_message_size)
   @filled = 0
   @heard = proof_only(@heard[..@heard.size - wire.unfinished(@heard).size])
 }

@@ -58,6 +58,19 @@ pub proof fn unfinished_has_no_zero(stream: [u8]) {
   claim every byte in unfinished(stream) { byte != 0 }
 }
 
+// Taking a stream's unfinished frame away changes none of its verdicts.
+pub proof fn unfinished_can_go(stream: [u8], limit: Int) {
+  decreases stream.size
+
+  spec size = stream.size - unfinished(stream).size
+  claim 0 <= size
+    and verdicts(stream[..size], limit) == verdicts(stream, limit)
+    and unfinished(stream[..size]) == []
+
+  end = stream.find_or_end(0)
+  if end < stream.size { unfinished_can_go(stream[end + 1..], limit) }
+}
+
 // A byte that isn't a delimiter only lengthens the unfinished frame.
 pub proof fn run_is_kept(stream: [u8], run: [u8], limit: Int) {
   require every byte in run { byte != 0 }

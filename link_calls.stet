@@ -79,6 +79,8 @@ pub fn send_command(edit end: Protocol, message: [u8], edit did: Did) -> Size {
   spec before = old end
   claim if message.size > before.settings.max_message_size {
     fails :too_long
+  } else if before.is_halted {
+    fails :halted
   } else if before.queue.size == before.settings.queue_size {
     fails :queue_full
   } else {
@@ -99,6 +101,7 @@ pub fn send_command(edit end: Protocol, message: [u8], edit did: Did) -> Size {
 
   claim did == Did { tries: did.tries }
   claim end.settings == before.settings and has_same_last_handed(end, before)
+  claim end.is_halted == before.is_halted
 
   end.send_command(message, action => did.note(action))
 }
@@ -117,10 +120,19 @@ pub fn retry(edit end: Protocol, edit did: Did) -> Size {
   }
 
   claim did == Did { tries: did.tries }
-  claim end.given == before.given
+  claim end.given == before.given and end.is_halted == before.is_halted
   claim end.settings == before.settings and has_same_last_handed(end, before)
 
   end.retry(action => did.note(action))
+}
+
+pub fn resume(edit end: Protocol) {
+  spec before = old end
+  claim not end.is_halted
+  claim has_same_commands(end, before) and has_same_wait(end, before)
+  claim end.settings == before.settings and has_same_last_handed(end, before)
+
+  end.resume()
 }
 
 pub fn advance(edit end: Protocol, elapsed_ms: Milliseconds) -> Did {
@@ -150,6 +162,7 @@ pub fn advance(edit end: Protocol, elapsed_ms: Milliseconds) -> Did {
   }
 
   claim result == Did { tries: result.tries, reports: result.reports }
+  claim end.is_halted == (before.is_halted or (before.settings.halts and result.reports.size > 0))
   claim end.given == before.given and end.last_tried == before.last_tried
   claim end.settings == before.settings and has_same_last_handed(end, before)
 
@@ -199,6 +212,7 @@ pub fn receive(edit end: Protocol, incoming: Packet?) -> Did {
   }
 
   claim end.settings == before.settings and end.given == before.given
+  claim end.is_halted == before.is_halted
 
   var did = Did {}
   end.receive(incoming, action => did.note(action))

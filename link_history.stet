@@ -19,6 +19,10 @@ data Log {
 
   // The latest command that was unconfirmed, until the sender's next command, retry or restart.
   to_retry: Id? = none,
+
+  // The sender has reported a command unconfirmed since it last started or was resumed.
+  has_failed: Bool = false,
+  was_resumed: Bool = false,  // In the sender's present run.
 }
 
 pub type History {
@@ -47,7 +51,18 @@ pub type History {
     if fate.outcome is :unsent { not @log.has_handed(fate.id) }
   }
 
+  // Until it's resumed, a link that halts skips no step.
+  claim if @sender.settings.halts and not @log.was_resumed {
+    every command in @log.handed {
+      if command.id.run == @sender.settings.run and command.id.number > 1 {
+        @log.has_handed(Id { run: command.id.run, number: command.id.number - 1 })
+      }
+    }
+  }
+
   // The rest say why those go on holding.
+  claim @sender.is_halted == (@sender.settings.halts and @log.has_failed)
+  claim if @sender.settings.halts and not @log.was_resumed { @log.has_no_gap(@sender) }
   claim @log.fits_sender(@sender)
   claim @log.to_retry
     == if @sender.can_retry {
@@ -99,6 +114,21 @@ spec fn Log.fits_sender(self, sender: Protocol) -> Bool {
     })
 }
 
+// All before the last command that was tried were handed over. Unless the sender has halted, none
+// after it was abandoned, and it's on its way or was handed over too.
+spec fn Log.has_no_gap(self, sender: Protocol) -> Bool {
+  is_idle = sender.queue.size == 0 and not sender.is_halted
+  done_count = if is_idle { sender.last_tried } else { sender.last_tried - 1 }
+  (every id: Id {
+    if id.run == sender.settings.run and 1 <= id.number <= done_count { @has_handed(id) }
+  })
+    and if sender.is_halted {
+      sender.queue.size <= 1
+    } else {
+      sender.last_tried == sender.given - max(sender.queue.size - 1, 0) and not sender.can_retry
+    }
+}
+
 spec fn Log.fits_lead(self, tries_passed: Int) -> Bool {
   0 <= tries_passed <= @tries.size
     and (every attempt in @tries { @given.get(attempt.id) == some(attempt.message) })
@@ -135,6 +165,9 @@ pub fn History.new(sender: Settings, receiver: Settings) -> History {
 }
 
 pub fn History.give_command(edit self, message: [u8]) {
+  // A halted link accepts no new command.
+  claim if (old @sender).settings.halts and (old @log).has_failed { fails }
+
   var did = Did {}
   number = link_calls.send_command(edit @sender, message, edit did)
   @log.given[Id { run: @sender.settings.run, number: u64(number) }] = copy message
@@ -162,10 +195,17 @@ pub fn History.retry(edit self) -> Size {
   number
 }
 
+pub fn History.resume(edit self) {
+  link_calls.resume(edit @sender)
+  @log.has_failed = false
+  @log.was_resumed = true
+}
+
 pub fn History.pass_time(edit self, elapsed_ms: Milliseconds) {
   did = link_calls.advance(edit @sender, elapsed_ms)
   if did.reports.last_where(report => report.outcome is :unconfirmed) is some(latest) {
     @log.to_retry = Id { run: @sender.settings.run, number: u64(latest.number) }
+    @log.has_failed = true
   }
 
   @log.note_sender(@sender.settings.run, did)
@@ -196,6 +236,8 @@ pub fn History.restart_sender(edit self, settings: Settings) {
   earlier_runs = @log.runs.size
   @log.runs[settings.run] = earlier_runs
   @log.to_retry = none
+  @log.has_failed = false
+  @log.was_resumed = false
   @sender = Protocol.new(settings)
 }
 
@@ -216,6 +258,8 @@ pub fn History.retry_at_receiver(edit self) {
   var did = Did {}
   _ = link_calls.retry(edit @receiver, edit did)
 }
+
+pub fn History.resume_receiver(edit self) { link_calls.resume(edit @receiver) }
 
 pub fn History.pass_receiver_time(edit self, elapsed_ms: Milliseconds) {
   _ = link_calls.advance(edit @receiver, elapsed_ms)

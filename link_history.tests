@@ -28,3 +28,23 @@ test "a history reaches a retry, and its confirmation" {
   expect history.log.handed.map(command => command.message.utf8_lossy()) == ["a"]
   expect history.log.fates.map(fate => fate.outcome) == [:unconfirmed, :confirmed]
 }
+
+test "a history reaches a halt, and goes on once it's resumed" {
+  settings = Settings {
+    max_message_size: 8,
+    queue_size: 2,
+    wait_ms: 1,
+    tries: 1,
+    run: 7,
+    halts: true,
+  }
+
+  var history = History.new(settings, settings)
+  history.give_command("a")
+  history.pass_time(1)
+  expect history.give_command("b") fails :halted
+  history.resume()
+  history.give_command("b")
+  history.carry_try(1)
+  expect history.log.handed.map(command => command.message.utf8_lossy()) == ["b"]
+}

@@ -122,6 +122,22 @@ pub fn advance_link(edit end: Link, elapsed_ms: Milliseconds) {
   end.advance(elapsed_ms, _ => {})
 }
 
+pub fn update_link(edit end: Link, elapsed_ms: Milliseconds, fragment: [u8]) {
+  claim never allocates
+  claim terminates
+  claim never panics except [framer.count_frame, listener.count, protocol.count]
+
+  end.update(elapsed_ms, fragment, _ => {})
+}
+
+pub fn resume_link(edit end: Link) {
+  claim never allocates
+  claim terminates
+  claim never panics
+
+  end.resume()
+}
+
 pub fn send_reading_by_link(edit end: Link, message: [u8]) {
   claim never allocates
   claim terminates
