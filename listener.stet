@@ -17,6 +17,7 @@ pub type Listener {
   pub readonly is_skipping: Bool = false,
   pub readonly spoiled: Size = 0,
 }
+  claim @decoder.is_faithful() and @wait_left_ms <= @wait_ms
 
 pub fn Listener.new(max_message_size: Size, wait_ms: Milliseconds) -> Listener {
   Listener { decoder: Decoder.new(max_message_size), wait_ms, wait_left_ms: wait_ms }

@@ -3,6 +3,7 @@ import ./framer { Counts, Decoder }
 import ./laws
 import ./link { Link, Milliseconds }
 import ./link_history
+import ./link_silence
 import ./listener
 import ./protocol
 import ./wire
