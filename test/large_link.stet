@@ -1,5 +1,6 @@
 // Fills a link's queue with commands of 16 MB, and another's with a million small ones. Each queue
 // is confirmed in order, and then filled again and abandoned. Last, its oldest is retried.
+// A command of 16 MB also stalls, and is told from one that differs only in its last byte.
 import link { Event, Link, Outcome, Settings }
 import random
 
@@ -10,6 +11,7 @@ fn main() {
   check(List.filled(16 << 20, u8(7)), queue_size: 3)
   check(rng.bytes(16 << 20), queue_size: 3)
   check("hold", queue_size: 1_000_000)
+  check_stall_and_repeat(rng.bytes(16 << 20))
 }
 
 fn check(message: [u8], queue_size: Size) {
@@ -45,6 +47,30 @@ fn check(message: [u8], queue_size: Size) {
   expected.push((retried, :confirmed))
   if log.outcomes != expected { panic("an outcome was wrong, or out of order") }
   if log.handed != queue_size + 2 { panic("a message was lost or repeated") }
+}
+
+fn check_stall_and_repeat(take message: List<u8>) {
+  settings = Settings {
+    max_message_size: message.size,
+    queue_size: 1,
+    wait_ms: 1,
+    tries: 3,
+    run: 1,
+  }
+
+  var b = Link.new(settings), log = Log {}
+  for _ in 0..2 {
+    message[message.size - 1] ^= 1
+    var a = Link.new(settings)
+    log.written.clear()
+    _ = a.send_command(message, event => log.note(event, message))
+    bytes = replace(edit log.written, [])
+    for fragment in bytes.chunks(4093) { b.update(1, fragment, event => log.note(event, message)) }
+    for _ in 0..2 { b.update(1, bytes, event => log.note(event, message)) }
+  }
+
+  if log.handed != 2 { panic("a message was lost or repeated") }
+  if b.counts() != (link.Counts { repeats: 2, malformed: 2 }) { panic("a count was wrong") }
 }
 
 fn carry(edit receiver: Link, edit log: Log, message: [u8]) {
