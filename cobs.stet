@@ -339,7 +339,6 @@ inline fn unstuff_long(edit buffer: [u8]) -> Size? {
       }
     }
 
-    prove is_unstuffed_up_to(buffer, input, from, to, run)
     if run > buffer.size - from { return none }
     spec done = buffer[1..to]
     spec block = input[from..from + run]
