@@ -74,6 +74,7 @@ spec fn is_in_frame(end: Listener) -> Bool {
 spec fn has_waited(end: Listener, before: Listener, pauses: [Milliseconds]) -> Bool {
   end.decoder.messages == before.decoder.messages
     and end.decoder.limit() == before.decoder.limit()
+    and end.wait_ms == before.wait_ms
     and end.spoiled == before.spoiled
     and if pauses.size == 0 or pauses.sum() < before.wait_left_ms {
       end.wait_left_ms == before.wait_left_ms - pauses.sum()
@@ -90,6 +91,7 @@ spec fn has_heard_since(end: Listener, before: Listener, stream: [u8], at: Int) 
   0 <= at <= stream.size
     and end.decoder.heard == before.decoder.heard + stream[min(start, at)..at]
     and end.decoder.limit() == before.decoder.limit()
+    and end.wait_ms == before.wait_ms
     and end.is_skipping == (before.is_skipping and at <= start)
     and end.spoiled == before.spoiled + if before.is_skipping and start < at { 1 } else { 0 }
 }
