@@ -193,11 +193,11 @@ protocol.stet has the link's rules, in terms of packets, and link.stet turns tho
 **Proved**
 - No command is handed over changed, out of order, or twice to one run of the receiver. A confirmed command was handed over, and an unsent one never is. That holds through lost and delayed packets, retries and restarts, so long as each start has a new run number, and the lead doesn't reorder or echo.
 - A retry is accepted exactly when a command has been unconfirmed in this run, and no command or retry has been accepted since. It sends that command, with the number and the bytes that it first had.
-- A link that's set to halt accepts no new command from when it reports one unconfirmed until it's resumed. Until a run's first `resume`, none of its commands is handed over unless the one before it was, on the same terms as the first point.
+- A link that's set to halt accepts no new command from when it reports one unconfirmed until it's resumed. Until it's first resumed or starts again, none of that run's commands is handed over unless the one before it was, on the same terms as the first point.
 - Each call but `update` refuses, sends, hands over and reports just what [The link](#the-link) describes, including what it takes for a repeat. A refusal changes nothing, and nor does a confirmation of a command that isn't on its way.
 - After a whole wait of silence, what's decoded depends on no earlier byte. If a frame was unfinished, just the bytes up to the next zero go with it. A shorter silence spoils nothing.
 - A packet is encoded as a zero and the frame of the bytes above, and an 8-byte reading takes at most 16. Those bytes read back as that packet, and no others do.
-- Once a link is made, no call allocates, loops forever or panics, whatever bytes it's fed, until a count or a command's number reaches 2^56. This leaves out what your `handle` does, and a negative time, which panics when it's passed to `advance`. So use a clock that never goes back.
+- Once a link is made, no call allocates, loops forever or panics, whatever bytes it's fed, until a count or a command's number reaches 2^56. This leaves out what your `handle` does, and a negative time, which panics when it's passed to `advance` or `update`. So use a clock that never goes back.
 
 **Only tested**
 - That link.stet joins those parts correctly, so that the first five points hold for the bytes and events that your program sees. two_ends.tests runs two links over a lead that damages, delays and chops up bytes, with restarts, retries and halts, and compares every call with the slow, plain link in plain_link.tests. Damage that passes the checksum can break those rules, as with [a logged command](#the-links-bytes).
