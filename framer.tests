@@ -1,3 +1,4 @@
+import codec
 import crc
 import random
 import ./plain { Piece, run_of }
@@ -68,6 +69,16 @@ test "a buffer that's too small is refused, and left as it was" {
   expect buffer == run_of(8)
 }
 
+test "a refusal says how large a buffer the frame needs" {
+  var buffer = run_of(8)
+  _ = encode(edit buffer, 3) catch refusal {
+    expect "{refusal}" == "the frame needs a buffer of 9 bytes, not 8"
+    return
+  }
+
+  panic("the buffer was accepted")
+}
+
 test "the rest of a large buffer is left alone" {
   for size in [0, 10, 250, 251, 600] {
     var buffer = run_of(700)
@@ -121,6 +132,13 @@ test "each kind of bad frame is dropped and counted" {
   expect receive([6, 1, 2, 3, 4, 5, 0], 8) == dropped(Counts { bad_checksum: 1 })
   expect receive(concat([run_of(5000), [0]]), 8) == dropped(Counts { too_long: 1 })
   expect Counts { delivered: 8, malformed: 1, too_long: 2, bad_checksum: 4 }.dropped() == 7
+}
+
+test "a frame with several faults is counted once, under the first that applies" {
+  expect receive(List.filled(14, u8(0xff)) + [0], 8) == dropped(Counts { malformed: 1 })
+  expect receive(List.filled(15, u8(0xff)) + [0], 8) == dropped(Counts { too_long: 1 })
+  expect receive(concat([[0x0e], "A".repeat(13), [0]]), 8) == dropped(Counts { too_long: 1 })
+  expect receive(concat([[0x0d], "A".repeat(12), [0]]), 8) == dropped(Counts { bad_checksum: 1 })
 }
 
 test "an idle line and an unfinished frame aren't counted" {
@@ -253,6 +271,16 @@ test "no change to one byte of these frames delivers a message that wasn't sent"
       }
     }
   }
+}
+
+test "README.md's limit: one wrong code byte can make another message's frame" {
+  var frame =
+    codec.from_hex("010103782301024106016301010208024102ff01010100") else panic("it's hex")
+  expect receive(frame, 32).messages.map(message => codec.hex(message))
+    == ["0000782300004100016301010200024102"]
+  frame[0] = 0x0b
+  expect receive(frame, 32).messages.map(message => codec.hex(message))
+    == ["0103782301024106016300000008004100"]
 }
 
 test "one byte, repeated, never passes as a message and its checksum" {

@@ -1,5 +1,6 @@
 import codec
 import ./plain
+import ./plain_link { Seen }
 
 const usual = Settings { max_message_size: 32, queue_size: 3, wait_ms: 100, tries: 3, run: 7 }
 const day_ms = 86_400_000
@@ -819,4 +820,116 @@ fn told_after_shorts(message: [u8], places: [Int]) -> List<Text> {
   for place in places { bytes[place] = 0 }
   b.feed(bytes)
   b.told()
+}
+
+test "a bad setting is shown as the first that's zero" {
+  no_tries = Settings { ..usual, tries: 0 }
+  no_wait = Settings { ..no_tries, wait_ms: 0 }
+  expect why_refused(Settings { ..no_wait, queue_size: 0 }) == "a link's queue size can't be zero"
+  expect why_refused(no_wait) == "a link's wait can't be zero"
+  expect why_refused(no_tries) == "a link's number of tries can't be zero"
+}
+
+fn why_refused(settings: Settings) -> Text {
+  _ = Link.new(settings) catch refusal { return "{refusal}" }
+  panic("the settings were accepted")
+}
+
+test "each refusal is shown as its reason" {
+  expect "{Refusal.too_long}" == "the message is over the link's limit"
+  expect "{Refusal.halted}" == "the link is halted, since a command was unconfirmed"
+  expect "{Refusal.queue_full}" == "the link's queue of commands is full"
+  expect "{NothingToRetry {}}" == "the link has nothing to retry"
+}
+
+test "one call's events come in the order of the frames that cause them" {
+  var a = End.new(Settings { ..usual, tries: 1 })
+  for message in ["a", "b"] { _ = a.command(message) }
+  _ = a.written()
+  confirmation = confirmation_on_lead(7, 1)
+  fragment = concat([
+    reading_on_lead("20 C"),
+    confirmation,
+    command_on_lead(7, 1, "door open"),
+    confirmation,
+  ])
+
+  // An End keeps what's written apart from what's told, so this has a list of its own.
+  var events = List<Seen>()
+  a.link.update(500, fragment, event => events.push(plain_link.owned(event)))
+  expect events == [
+    :reading(copy "20 C".bytes),
+    :outcome(1, :confirmed),
+    :write(command_on_lead(7, 2, "b")),
+    :command(copy "door open".bytes),
+    :write(confirmation),
+  ]
+
+  a.advance(99)
+  expect a.told() == [] and a.written() == []
+  a.advance(1)
+  expect a.told() == ["2 unconfirmed"] and a.written() == []
+}
+
+test "a link halts at each unconfirmed command, and starts again unhalted" {
+  settings = Settings { ..usual, tries: 1, halts: true }
+  var a = End.new(settings)
+  for message in ["a", "b"] { _ = a.command(message) }
+  a.update(100, [])
+  expect a.told() == ["1 unconfirmed", "2 unsent"] and a.retry() == 1
+
+  a.link.resume()
+  expect a.command("c") == 3 and a.written() == command_on_lead(7, 1, "a").repeat(2)
+  a.update(500, confirmation_on_lead(7, 1))
+  expect a.told() == ["1 confirmed"] and a.written() == command_on_lead(7, 3, "c")
+  a.update(100, confirmation_on_lead(7, 2))
+  expect a.told() == ["3 unconfirmed"]
+  expect a.command("d") fails :halted
+  expect a.link.counts() == Counts { resends: 1 }
+
+  a = End.new(Settings { ..settings, run: 8 })
+  expect a.command("d") == 1
+}
+
+test "a repeat is still known after readings, strays and dropped frames" {
+  heat = command_on_lead(7, 1, "heat")
+  stop = command_on_lead(7, 2, "stop")
+  var b = End.new()
+  b.feed(heat)
+  expect b.told() == ["command heat"] and b.written() == confirmation_on_lead(7, 1)
+
+  b.feed(command_on_lead(7, 2, "x".repeat(33)))
+  b.feed(reading_on_lead("20 C"))
+  b.feed(plain.frame("stray"))
+  b.feed(stop[..stop.size - 1])
+  b.advance(100)
+  b.feed(heat)
+  expect b.told() == ["reading 20 C"] and b.written() == confirmation_on_lead(7, 1)
+  expect b.link.counts() == Counts { repeats: 1, strays: 1, malformed: 1, too_long: 1 }
+}
+
+test "README.md's limit: with a reused run number, an old confirmation confirms a lost command" {
+  settings = Settings { ..usual, tries: 1 }
+  var a = End.new(settings), b = End.new()
+  _ = a.command("heat")
+  b.feed(a.written())
+
+  a = End.new(settings)
+  _ = a.command("stop")
+  _ = a.written()
+  a.feed(b.written())
+  expect a.told() == ["1 confirmed"] and b.told() == ["command heat"]
+}
+
+test "README.md's limit: a retry hands a command to a restarted receiver again" {
+  var a = End.new(Settings { ..usual, tries: 1 }), b = End.new()
+  _ = a.command("up 10")
+  b.feed(a.written())
+  a.advance(100)
+  expect b.told() == ["command up 10"] and a.told() == ["1 unconfirmed"]
+
+  b = End.new(Settings { ..usual, run: 8 })
+  expect a.retry() == 1
+  settle(edit a, edit b)
+  expect b.told() == ["command up 10"] and a.told() == ["1 confirmed"]
 }

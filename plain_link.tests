@@ -1,7 +1,7 @@
 // A slow, obvious link, written from the ticket and README.md. It keeps a clock and all that it has
 // handed over, which the real one doesn't. It calls none of the package's code.
 
-import ./link { Counts, Outcome, Settings }
+import ./link { Counts, Event, Outcome, Settings }
 import ./plain
 
 // An event that owns its bytes, or what a call returned.
@@ -12,6 +12,15 @@ pub type Seen =
   | outcome(Int, Outcome)
   | numbered(Int)
   | refused(Text)
+
+pub fn owned(event: Event) -> Seen {
+  match event {
+    :write(bytes) => :write(copy bytes)
+    :reading(message) => :reading(copy message)
+    :command(message) => :command(copy message)
+    :outcome(number, outcome) => :outcome(number, outcome)
+  }
+}
 
 pub data Arrival { byte: u8, time: Int }
 

@@ -1,9 +1,9 @@
 // Two links act at the same time, over a lead that loses, damages, delays and chops up bytes. Each
 // call is compared with the plain link's, and the whole history with the rules that must hold.
 import random
-import ./link { Event, Link, Settings }
+import ./link { Link, Settings }
 import ./plain
-import ./plain_link { Model, Seen }
+import ./plain_link { Model, Seen, owned }
 
 type Command { number: Int, message: List<u8>, outcome: link.Outcome? = none, retries: Size = 0 }
 
@@ -18,15 +18,6 @@ type End {
 
 fn End.new(settings: Settings) -> End {
   End { link: Link.new(settings), model: Model { settings } }
-}
-
-fn owned(event: Event) -> Seen {
-  match event {
-    :write(bytes) => :write(copy bytes)
-    :reading(message) => :reading(copy message)
-    :command(message) => :command(copy message)
-    :outcome(number, outcome) => :outcome(number, outcome)
-  }
 }
 
 fn End.send_reading(edit self, message: [u8]) {
