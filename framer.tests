@@ -89,17 +89,27 @@ test "the rest of a large buffer is left alone" {
 
 data Received { messages: List<List<u8>>, counts: Counts }
 
-// Feeds a new decoder fragments of the given sizes, and then all that's left.
+// Feeds a new decoder each fragment in turn.
+fn receive_fragments(fragments: [[u8]], limit: Size) -> Received {
+  var decoder = Decoder.new(limit), messages = List<List<u8>>()
+  for fragment in fragments {
+    decoder.feed(fragment, message => messages.push(copy message))
+  }
+
+  Received { messages, counts: decoder.counts }
+}
+
+// The stream arrives in fragments of the given sizes, and then all that's left.
 fn receive(stream: [u8], limit: Size, fragment_sizes: [u8] = []) -> Received {
-  var decoder = Decoder.new(limit), messages = List<List<u8>>(), rest = stream
+  var fragments = List<[u8]>(), rest = stream
   for size in fragment_sizes {
     fragment = rest.first_items(size)
-    decoder.feed(fragment, message => messages.push(copy message))
+    fragments.push(fragment)
     rest = rest[fragment.size..]
   }
 
-  decoder.feed(rest, message => messages.push(copy message))
-  Received { messages, counts: decoder.counts }
+  fragments.push(rest)
+  receive_fragments(fragments, limit)
 }
 
 fn dropped(counts: Counts) -> Received { Received { messages: [], counts } }
@@ -229,12 +239,8 @@ test "a long frame gets through in fragments of each size, unless it's too long"
   message = plain.with_zeros(700, 0x8001, 1)
   stream = concat([plain.frame(message + [7, 7, 7]), plain.frame(message)])
   for size in [1, 7, 8, 9, 16, 31, 32, 33, 64, 255, 256, 288, 289, 800] {
-    var decoder = Decoder.new(message.size)
-    for fragment in stream.chunks(size) {
-      decoder.feed(fragment, received => if received != message { panic("the message changed") })
-    }
-
-    expect decoder.counts == Counts { delivered: 1, too_long: 1 }
+    expect receive_fragments(stream.chunks(size).list(), message.size)
+      == Received { messages: [message], counts: Counts { delivered: 1, too_long: 1 } }
   }
 }
 
@@ -328,18 +334,9 @@ const zero_patterns: [u64] = [0, ~u64(0), 0x5a5a_9631_0c48_a5c3, 0xff, 1 << 63]
 // A fragment goes by bytes below 8, by words below 32, and by a search after 288.
 const edge_fragment_sizes: [Size] = [1, 7, 8, 9, 31, 32, 33, 288, 289, 4000]
 
-fn receive_evenly(stream: [u8], limit: Size, fragment_size: Size) -> Received {
-  var decoder = Decoder.new(limit), messages = List<List<u8>>()
-  for fragment in stream.chunks(fragment_size) {
-    decoder.feed(fragment, message => messages.push(copy message))
-  }
-
-  Received { messages, counts: decoder.counts }
-}
-
 fn is_received_plainly(stream: [u8], limit: Size) -> Bool {
   expected = plainly_received(stream, limit)
-  edge_fragment_sizes.all(size => receive_evenly(stream, limit, size) == expected)
+  edge_fragment_sizes.all(size => receive_fragments(stream.chunks(size).list(), limit) == expected)
 }
 
 test "each size matches the plain version, under the limit, at it and over it" {
