@@ -28,17 +28,19 @@ fn End.command(edit self, message: [u8]) -> Size {
 
 fn End.retry(edit self) -> Size { @link.retry(event => @log.note(event)) }
 
-// The bytes arrive one at a time.
-fn End.feed(edit self, bytes: [u8]) {
-  for byte in bytes { @link.feed([byte], event => @log.note(event)) }
+fn End.feed(edit self, fragment: [u8]) { @link.feed(fragment, event => @log.note(event)) }
+
+// Feeds the bytes one at a time.
+fn End.trickle(edit self, bytes: [u8]) {
+  for byte in bytes { @feed([byte]) }
 }
 
 fn End.advance(edit self, elapsed_ms: Milliseconds) {
   @link.advance(elapsed_ms, event => @log.note(event))
 }
 
-fn End.update(edit self, elapsed_ms: Milliseconds, bytes: [u8]) {
-  @link.update(elapsed_ms, bytes, event => @log.note(event))
+fn End.update(edit self, elapsed_ms: Milliseconds, fragment: [u8]) {
+  @link.update(elapsed_ms, fragment, event => @log.note(event))
 }
 
 fn End.written(edit self) -> List<u8> { replace(edit @log.written, []) }
@@ -54,8 +56,8 @@ fn End.lose_tries(edit self) {
 // Carries bytes both ways, until neither end has any more to say.
 fn settle(edit a: End, edit b: End) {
   while not a.log.written.is_empty() or not b.log.written.is_empty() {
-    b.feed(a.written())
-    a.feed(b.written())
+    b.trickle(a.written())
+    a.trickle(b.written())
   }
 }
 
@@ -84,7 +86,7 @@ test "README.md's bytes, which were worked out elsewhere" {
   expect codec.hex(a.written()) == "000cf531323232204320c778b800"
   _ = a.command("hold")
   expect codec.hex(a.log.written) == "0003f6070101020101010101010109686f6c644008befa00"
-  b.feed(a.written())
+  b.trickle(a.written())
   expect codec.hex(b.written()) == "0003f70701010201010101010101057bba5db600"
 }
 
@@ -93,7 +95,7 @@ test "a reading of 8 bytes takes 16 on the lead, and is handed over" (message: [
   a.reading(message)
   bytes = a.written()
   expect bytes == reading_on_lead(message) and bytes.size == 16
-  b.feed(bytes)
+  b.trickle(bytes)
   expect b.told() == ["reading {message.utf8_lossy()}"] and b.written() == []
 }
 
@@ -105,7 +107,7 @@ test "a reading at the limit gets through, and any longer one is refused or drop
     a.reading(message)
     expect a.written() == reading_on_lead(message)
 
-    for extra in 0..=20 { a.feed(reading_on_lead("x".repeat(limit + extra))) }
+    for extra in 0..=20 { a.trickle(reading_on_lead("x".repeat(limit + extra))) }
     expect a.told() == ["reading {message}"] and a.link.counts() == Counts { too_long: 20 }
   }
 }
@@ -113,10 +115,10 @@ test "a reading at the limit gets through, and any longer one is refused or drop
 test "damaged frames and strays are counted under their own names" {
   var b = End.new(), flipped = reading_on_lead("1222 C")
   flipped[3] ^= 1
-  b.feed(flipped)
-  b.feed([0x5a, 0x17, 0, 0x5a, 0])
-  for stray in ["", "1222 C", "x".repeat(45)] { b.feed(plain.frame(stray)) }
-  b.feed(plain.frame("x".repeat(46)).repeat(4))
+  b.trickle(flipped)
+  b.trickle([0x5a, 0x17, 0, 0x5a, 0])
+  for stray in ["", "1222 C", "x".repeat(45)] { b.trickle(plain.frame(stray)) }
+  b.trickle(plain.frame("x".repeat(46)).repeat(4))
   expect b.told() == [] and b.written() == []
   expect b.link.counts() == Counts { bad_checksum: 1, malformed: 2, strays: 3, too_long: 4 }
   expect b.link.counts().dropped() == 7
@@ -138,14 +140,14 @@ test "crackle and a stray" {
   var a = End.new(), b = End.new()
   crackle: [u8] = [0x5a, 0x17]
   a.reading("1222 C")
-  b.feed(concat([crackle, a.written()]))
+  b.trickle(concat([crackle, a.written()]))
   _ = a.command("hold")
-  b.feed(concat([crackle, a.written()]))
-  a.feed(concat([crackle, b.written()]))
+  b.trickle(concat([crackle, a.written()]))
+  a.trickle(concat([crackle, b.written()]))
   expect b.told() == ["reading 1222 C", "command hold"] and a.told() == ["1 confirmed"]
   expect b.link.counts() == Counts { malformed: 2 } and a.link.counts() == Counts { malformed: 1 }
 
-  b.feed(plain.frame([]))
+  b.trickle(plain.frame([]))
   expect b.told() == [] and b.written() == []
   expect b.link.counts() == Counts { malformed: 2, strays: 1 }
 }
@@ -157,7 +159,7 @@ test "a refusal uses no number, and too long comes before a full queue" {
   expect a.command("x".repeat(33)) fails :too_long
   expect a.command("b") fails :queue_full
   expect a.written() == command_on_lead(7, 1, "a")
-  a.feed(confirmation_on_lead(7, 1))
+  a.trickle(confirmation_on_lead(7, 1))
   expect a.command("c") == 2 and a.written() == command_on_lead(7, 2, "c")
 }
 
@@ -165,7 +167,7 @@ test "a command at the limit is confirmed, and any longer one is dropped" {
   for limit in [0, 8, 236, 237, 238, 249, 250, 251] {
     settings = Settings { ..usual, max_message_size: limit }
     var a = End.new(settings), b = End.new(settings)
-    for extra in 1..=3 { b.feed(command_on_lead(7, 1, "x".repeat(limit + extra))) }
+    for extra in 1..=3 { b.trickle(command_on_lead(7, 1, "x".repeat(limit + extra))) }
     expect b.written() == [] and b.link.counts() == Counts { too_long: 3 }
 
     _ = a.command("x".repeat(limit))
@@ -178,7 +180,7 @@ test "only a command with the last one's run and whole number is a repeat" {
   var b = End.new()
   ids: List<(u32, u64)> = [(0, 0), (7, 1), (7, 1 + (1 << 32)), (7, u64.max_value()), (7, 2), (8, 2)]
   for (run, number) in ids {
-    b.feed(command_on_lead(run, number, "hold").repeat(2))
+    b.trickle(command_on_lead(run, number, "hold").repeat(2))
     expect b.told() == ["command hold"]
     expect b.written() == confirmation_on_lead(run, number).repeat(2)
   }
@@ -188,14 +190,14 @@ test "only a command with the last one's run and whole number is a repeat" {
 
 test "a confirmation of anything but the command on its way changes nothing" {
   var a = End.new()
-  a.feed(confirmation_on_lead(7, 1))
+  a.trickle(confirmation_on_lead(7, 1))
   _ = a.command("a")
   _ = a.command("b")
   ids: List<(u32, u64)> = [(7, 0), (7, 2), (8, 1), (7, 1 + (1 << 32))]
-  for (run, number) in ids { a.feed(confirmation_on_lead(run, number)) }
+  for (run, number) in ids { a.trickle(confirmation_on_lead(run, number)) }
   expect a.told() == [] and a.written() == command_on_lead(7, 1, "a")
 
-  a.feed(confirmation_on_lead(7, 1).repeat(2))
+  a.trickle(confirmation_on_lead(7, 1).repeat(2))
   expect a.told() == ["1 confirmed"] and a.written() == command_on_lead(7, 2, "b")
   expect a.link.counts() == Counts {}
 }
@@ -206,12 +208,12 @@ test "a lost try, and a lost confirmation" {
     _ = a.command("ramp")
     var first_try = a.written()
     first_try[bit / 8] ^= u8(1) << (bit % 8)
-    b.feed(first_try)
+    b.trickle(first_try)
     a.advance(99)
     expect a.written() == [] and b.told() == []
 
     a.advance(1)
-    b.feed(a.written())
+    b.trickle(a.written())
     expect b.told() == ["command ramp"] and b.written() == confirmation_on_lead(7, 1)
 
     a.advance(100)
@@ -246,12 +248,12 @@ test "a cut lead" {
 test "a jump in time, and a late confirmation" {
   var a = End.new(), b = End.new()
   _ = a.command("a")
-  b.feed(a.written())
+  b.trickle(a.written())
   expect b.told() == ["command a"]
   for elapsed_ms in [10_000, 100] {
     a.advance(elapsed_ms)
     expect a.log.written == command_on_lead(7, 1, "a")
-    b.feed(a.written())
+    b.trickle(a.written())
     a.advance(0)
     expect a.written() == []
   }
@@ -264,7 +266,7 @@ test "a jump in time, and a late confirmation" {
   _ = a.command("b")
   _ = a.written()
   expect b.log.written == confirmation_on_lead(7, 1).repeat(3)
-  a.feed(b.written())
+  a.trickle(b.written())
   expect a.told() == [] and a.written() == []
 
   a.advance(100)
@@ -276,13 +278,13 @@ test "a jump in time, and a late confirmation" {
 test "restarts" {
   var a = End.new(), b = End.new()
   _ = a.command("x")
-  b.feed(a.written())
+  b.trickle(a.written())
   expect b.told() == ["command x"]
 
   a = End.new(Settings { ..usual, run: 8 })
   expect a.command("x") == 1
   _ = a.written()
-  a.feed(b.written())
+  a.trickle(b.written())
   expect a.told() == []
   a.advance(100)
   settle(edit a, edit b)
@@ -412,20 +414,20 @@ test "a slow confirmation counts only while the retried command is on its way" {
   var a = End.new(), b = End.new()
   _ = a.command("a")
   for _ in 0..3 {
-    b.feed(a.written())
+    b.trickle(a.written())
     a.advance(100)
   }
 
   confirmation = confirmation_on_lead(7, 1)
   expect b.told() == ["command a"] and b.written() == confirmation.repeat(3)
   expect a.told() == ["1 unconfirmed"]
-  a.feed(confirmation)
+  a.trickle(confirmation)
   expect a.told() == []
 
   expect a.retry() == 1 and a.written() == command_on_lead(7, 1, "a") and a.told() == []
-  a.feed(confirmation)
+  a.trickle(confirmation)
   expect a.told() == ["1 confirmed"]
-  a.feed(confirmation)
+  a.trickle(confirmation)
   expect a.told() == [] and a.written() == []
 }
 
@@ -468,7 +470,7 @@ test "a retry outlasts the receiver's restart, but not the sender's" {
 test "a retry of a command that had arrived is confirmed, and isn't handed over again" {
   var a = End.new(), b = End.new()
   _ = a.command("a")
-  b.feed(a.written())
+  b.trickle(a.written())
   _ = b.written()
   a.lose_tries()
   expect a.retry() == 1
@@ -515,7 +517,7 @@ test "the numbers behind a retried command skip those that were unsent" {
 test "a command that lost its last zero isn't handed over a day later" {
   var a = End.new(), b = End.new()
   _ = a.command("heat")
-  b.feed(a.written()[..23])
+  b.trickle(a.written()[..23])
   a.lose_tries()
   expect a.told() == ["1 unconfirmed"]
 
@@ -523,7 +525,7 @@ test "a command that lost its last zero isn't handed over a day later" {
   a.reading("20 C")
   if each(true, false) {
     b.advance(day_ms)
-    b.feed(a.written())
+    b.trickle(a.written())
   } else {
     b.update(day_ms, a.written())
   }
@@ -552,20 +554,20 @@ test "a frame of any kind is acted on just if no whole wait of silence is inside
       for cut in 0..bytes.size {
         var end = End.new(Settings { ..usual, wait_ms })
         _ = end.command("a")
-        end.feed(bytes[..cut])
+        end.trickle(bytes[..cut])
         if is_together {
           for pause in pauses[..2] { end.update(pause, []) }
           end.update(pauses[2], bytes[cut..])
         } else {
           for pause in pauses { end.advance(pause) }
-          end.feed(bytes[cut..])
+          end.trickle(bytes[cut..])
         }
 
         // The first byte is the zero in front of the frame.
         if cut > 1 and silence_ms >= wait_ms {
           expect end.told() == [] and end.link.counts().malformed == 1
           expect end.link.counts().dropped() == 1
-          end.feed(bytes[1..])
+          end.trickle(bytes[1..])
         }
 
         expect end.told() == [effect]
@@ -579,38 +581,38 @@ test "the edge of a silence" {
   var b = End.new()
   for byte in heat {
     b.advance(99)
-    b.feed([byte])
+    b.trickle([byte])
   }
 
   b.advance(day_ms)
-  b.feed(reading_on_lead("20 C"))
+  b.trickle(reading_on_lead("20 C"))
   expect b.told() == ["command heat", "reading 20 C"] and b.link.counts() == Counts {}
 
   b = End.new()
-  b.feed(heat[..10])
+  b.trickle(heat[..10])
   b.advance(60)
-  b.link.feed([], event => b.log.note(event))
+  b.feed([])
   b.advance(40)
   expect b.link.counts() == Counts {}
-  b.feed(heat[10..])
+  b.trickle(heat[10..])
   expect b.told() == [] and b.link.counts() == Counts { malformed: 1 }
 
-  b.feed(List.filled(200, u8(0xff)))
+  b.trickle(List.filled(200, u8(0xff)))
   b.advance(100)
-  b.feed(heat)
+  b.trickle(heat)
   expect b.told() == ["command heat"] and b.link.counts() == Counts { malformed: 2 }
 }
 
 test "a spoiled frame takes all up to the next zero with it, and is counted once" {
   var b = End.new()
   for _ in 0..3 {
-    b.feed([0x5a])
+    b.trickle([0x5a])
     for _ in 0..2 { b.advance(Int.max_value()) }
   }
 
   expect b.link.counts() == Counts {}
   fragment = concat([command_on_lead(7, 1, "heat")[1..], reading_on_lead("20 C")[1..]])
-  b.link.feed(fragment, event => b.log.note(event))
+  b.feed(fragment)
   expect b.told() == ["reading 20 C"] and b.link.counts() == Counts { malformed: 1 }
 }
 
@@ -622,7 +624,7 @@ test "a reused run number" {
 
   a = End.new()
   _ = a.command("stop")
-  b.feed(a.written())
+  b.trickle(a.written())
   expect b.told() == ["command stop"] and b.written() == confirmation_on_lead(7, 1)
   a.advance(100)
   b.advance(100)
@@ -651,7 +653,7 @@ test "each command that's confirmed is handed over, unless it's the last one all
   for i, (run, number, bits) in commands {
     message = bits.map(bit => u8(bit))
     is_repeat = i > 0 and commands[i] == commands[i - 1]
-    b.feed(command_on_lead(run, number, message).repeat(2))
+    b.trickle(command_on_lead(run, number, message).repeat(2))
     expected: List<Text> = if is_repeat { [] } else { ["command {message.utf8_lossy()}"] }
     expect b.told() == expected and b.written() == confirmation_on_lead(run, number).repeat(2)
   }
@@ -722,8 +724,8 @@ test "a link that halts skips no step, though its program ignores every outcome"
         _ = a.command("step {next_step}") catch _ { continue }
         next_step += 1
       }
-      :carry => b.feed(a.written())
-      :carry_back => a.feed(b.written())
+      :carry => b.trickle(a.written())
+      :carry_back => a.trickle(b.written())
       :lose => _ = a.written()
       :lose_back => _ = b.written()
       :wait => a.advance(100)
@@ -738,7 +740,7 @@ test "a link that halts skips no step, though its program ignores every outcome"
 test "a busy program" {
   var a = End.new(Settings { ..usual, tries: 1 }), b = End.new()
   for message in ["a", "b"] { _ = a.command(message) }
-  b.feed(a.written())
+  b.trickle(a.written())
   expect b.told() == ["command a"]
   if each(true, false) {
     a.update(120, b.written())
@@ -779,10 +781,10 @@ test "together, at the edges" {
   a.update(40, [])
   expect a.log.written == first_try
 
-  b.feed(a.written())
+  b.trickle(a.written())
   confirmation = b.written()
   expect b.told() == ["command a"] and confirmation.size == 20
-  a.feed(confirmation[..10])
+  a.trickle(confirmation[..10])
   a.update(10_000, confirmation[10..])
   expect a.link.counts() == Counts { malformed: 1, resends: 2 }
   expect a.told() == [] and a.log.written == first_try
@@ -818,7 +820,7 @@ fn told_after_shorts(message: [u8], places: [Int]) -> List<Text> {
   a.reading(message)
   var bytes = a.written()
   for place in places { bytes[place] = 0 }
-  b.feed(bytes)
+  b.trickle(bytes)
   b.told()
 }
 
@@ -895,15 +897,15 @@ test "a repeat is still known after readings, strays and dropped frames" {
   heat = command_on_lead(7, 1, "heat")
   stop = command_on_lead(7, 2, "stop")
   var b = End.new()
-  b.feed(heat)
+  b.trickle(heat)
   expect b.told() == ["command heat"] and b.written() == confirmation_on_lead(7, 1)
 
-  b.feed(command_on_lead(7, 2, "x".repeat(33)))
-  b.feed(reading_on_lead("20 C"))
-  b.feed(plain.frame("stray"))
-  b.feed(stop[..stop.size - 1])
+  b.trickle(command_on_lead(7, 2, "x".repeat(33)))
+  b.trickle(reading_on_lead("20 C"))
+  b.trickle(plain.frame("stray"))
+  b.trickle(stop[..stop.size - 1])
   b.advance(100)
-  b.feed(heat)
+  b.trickle(heat)
   expect b.told() == ["reading 20 C"] and b.written() == confirmation_on_lead(7, 1)
   expect b.link.counts() == Counts { repeats: 1, strays: 1, malformed: 1, too_long: 1 }
 }
@@ -912,19 +914,19 @@ test "README.md's limit: with a reused run number, an old confirmation confirms 
   settings = Settings { ..usual, tries: 1 }
   var a = End.new(settings), b = End.new()
   _ = a.command("heat")
-  b.feed(a.written())
+  b.trickle(a.written())
 
   a = End.new(settings)
   _ = a.command("stop")
   _ = a.written()
-  a.feed(b.written())
+  a.trickle(b.written())
   expect a.told() == ["1 confirmed"] and b.told() == ["command heat"]
 }
 
 test "README.md's limit: a retry hands a command to a restarted receiver again" {
   var a = End.new(Settings { ..usual, tries: 1 }), b = End.new()
   _ = a.command("up 10")
-  b.feed(a.written())
+  b.trickle(a.written())
   a.advance(100)
   expect b.told() == ["command up 10"] and a.told() == ["1 unconfirmed"]
 
