@@ -80,7 +80,7 @@ test "zero is refused for the queue size, the wait or the tries, and allowed for
   _ = Link.new(Settings { max_message_size: 0, queue_size: 1, wait_ms: 1, tries: 1, run: 0 })
 }
 
-test "README.md's bytes, which were worked out elsewhere" {
+test "a link writes README.md's bytes, which were worked out elsewhere" {
   var a = End.new(), b = End.new()
   a.reading("1222 C")
   expect codec.hex(a.written()) == "000cf531323232204320c778b800"
@@ -124,7 +124,7 @@ test "damaged frames and strays are counted under their own names" {
   expect b.link.counts().dropped() == 7
 }
 
-test "both ways" {
+test "both ends can send at once, and each one's commands are confirmed in order" {
   var a = End.new(), b = End.new()
   expect a.command("hold") == 1 and a.command("hold") == 2 and a.command("") == 3
   expect b.command("door open") == 1
@@ -136,7 +136,7 @@ test "both ways" {
   expect a.link.counts() == Counts {} and b.link.counts() == Counts {}
 }
 
-test "crackle and a stray" {
+test "crackle on an idle lead doesn't spoil the next frame, and a stray is only counted" {
   var a = End.new(), b = End.new()
   crackle: [u8] = [0x5a, 0x17]
   a.reading("1222 C")
@@ -202,7 +202,7 @@ test "a confirmation of anything but the command on its way changes nothing" {
   expect a.link.counts() == Counts {}
 }
 
-test "a lost try, and a lost confirmation" {
+test "a command is handed over once, though a try is damaged and a confirmation is lost" {
   for bit in 0..8 * command_on_lead(7, 1, "ramp").size {
     var a = End.new(), b = End.new()
     _ = a.command("ramp")
@@ -223,7 +223,7 @@ test "a lost try, and a lost confirmation" {
   }
 }
 
-test "a cut lead" {
+test "on a cut lead, each try has a whole wait, and then the queue is abandoned" {
   var a = End.new(), b = End.new()
   for message in ["a", "b", "c"] { _ = a.command(message) }
   expect a.command("d") fails :queue_full
@@ -245,7 +245,7 @@ test "a cut lead" {
   expect b.told() == ["command e"] and a.told() == ["4 confirmed"]
 }
 
-test "a jump in time, and a late confirmation" {
+test "a jump in time brings only one try, and a late confirmation changes nothing" {
   var a = End.new(), b = End.new()
   _ = a.command("a")
   b.trickle(a.written())
@@ -275,7 +275,7 @@ test "a jump in time, and a late confirmation" {
   expect b.link.counts() == Counts { repeats: 2 }
 }
 
-test "restarts" {
+test "after either end restarts, new commands get through, and no old confirmation counts" {
   var a = End.new(), b = End.new()
   _ = a.command("x")
   b.trickle(a.written())
@@ -296,7 +296,7 @@ test "restarts" {
   expect b.told() == ["command y"] and a.told() == ["2 confirmed"]
 }
 
-test "limits" {
+test "a message is refused over the sender's limit, and never confirmed over the receiver's" {
   var a = End.new(), b = End.new(Settings { ..usual, max_message_size: 8 })
   expect a.command("x".repeat(33)) fails :too_long
   expect a.reading("x".repeat(33)) fails :too_long
@@ -316,7 +316,7 @@ test "limits" {
   expect b.link.counts() == Counts { too_long: 4 }
 }
 
-test "a long outage" {
+test "a new command isn't taken for a repeat, however many were lost before it" {
   set_time_limit(120s)
   for lost in [1, 255, 65_535] {
     settings = Settings { ..usual, tries: 1 }
@@ -347,7 +347,7 @@ test "the longest wait and the longest jump don't overflow" {
   expect a.told() == ["1 unconfirmed"]
 }
 
-test "a retry on a mended lead" {
+test "a retry sends the unconfirmed command again, and none that were unsent" {
   var a = End.new(), b = End.new()
   for message in ["a", "b"] { _ = a.command(message) }
   for _ in 0..3 { a.advance(100) }
@@ -364,7 +364,7 @@ test "a retry on a mended lead" {
   expect b.told() == ["command c"] and a.told() == ["3 confirmed"]
 }
 
-test "a retry on a lead that's still cut" {
+test "a retry has all its tries and waits afresh, and can itself be retried" {
   var a = End.new(), b = End.new()
   _ = a.command("a")
   first_try = a.written()
@@ -387,7 +387,7 @@ test "a retry on a lead that's still cut" {
   expect a.link.counts() == Counts { resends: 6 }
 }
 
-test "nothing to retry" {
+test "there's nothing to retry until a command is unconfirmed, or once it has been retried" {
   var a = End.new(), b = End.new()
   expect a.retry() fails NothingToRetry {}
   _ = a.command("a")
@@ -451,20 +451,26 @@ test "a retry has the same bytes, whatever else the link has done since" {
   expect b.told() == ["command {message.utf8_lossy()}"] and a.told() == ["1 confirmed"]
 }
 
-test "a retry outlasts the receiver's restart, but not the sender's" {
-  var a = End.new(), b = End.new()
+test "a retry outlasts the receiver's restart" {
+  var a = End.new()
   _ = a.command("a")
   a.lose_tries()
   expect a.told() == ["1 unconfirmed"]
-  if each(true, false) {
-    b = End.new(Settings { ..usual, run: 9 })
-    expect a.retry() == 1
-    settle(edit a, edit b)
-    expect b.told() == ["command a"] and a.told() == ["1 confirmed"]
-  } else {
-    a = End.new(Settings { ..usual, run: 8 })
-    expect a.retry() fails NothingToRetry {}
-  }
+
+  var b = End.new(Settings { ..usual, run: 9 })
+  expect a.retry() == 1
+  settle(edit a, edit b)
+  expect b.told() == ["command a"] and a.told() == ["1 confirmed"]
+}
+
+test "there's nothing to retry after the sender's restart" {
+  var a = End.new()
+  _ = a.command("a")
+  a.lose_tries()
+  expect a.told() == ["1 unconfirmed"]
+
+  a = End.new(Settings { ..usual, run: 8 })
+  expect a.retry() fails NothingToRetry {}
 }
 
 test "a retry of a command that had arrived is confirmed, and isn't handed over again" {
@@ -515,6 +521,7 @@ test "the numbers behind a retried command skip those that were unsent" {
 }
 
 test "a command that lost its last zero isn't handed over a day later" {
+  is_together = each(true, false)
   var a = End.new(), b = End.new()
   _ = a.command("heat")
   b.trickle(a.written()[..23])
@@ -523,11 +530,11 @@ test "a command that lost its last zero isn't handed over a day later" {
 
   a.advance(day_ms - 300)
   a.reading("20 C")
-  if each(true, false) {
+  if is_together {
+    b.update(day_ms, a.written())
+  } else {
     b.advance(day_ms)
     b.trickle(a.written())
-  } else {
-    b.update(day_ms, a.written())
   }
 
   expect b.told() == ["reading 20 C"] and b.written() == []
@@ -576,7 +583,7 @@ test "a frame of any kind is acted on just if no whole wait of silence is inside
   }
 }
 
-test "the edge of a silence" {
+test "only a whole wait inside a frame spoils it, and an empty fragment doesn't end the silence" {
   heat = command_on_lead(7, 1, "heat")
   var b = End.new()
   for byte in heat {
@@ -616,7 +623,7 @@ test "a spoiled frame takes all up to the next zero with it, and is counted once
   expect b.told() == ["reading 20 C"] and b.link.counts() == Counts { malformed: 1 }
 }
 
-test "a reused run number" {
+test "under a reused run number, a command with other bytes isn't taken for a repeat" {
   var a = End.new(), b = End.new()
   _ = a.command("heat")
   settle(edit a, edit b)
@@ -659,20 +666,25 @@ test "each command that's confirmed is handed over, unless it's the last one all
   }
 }
 
-test "a long schedule" {
-  halts = each(true, false)
-  var a = End.new(if halts { Settings { ..usual, halts } } else { usual }), b = End.new()
+// Returns an end that had no room for step "d" of a schedule, and then gave up on "a" to "c".
+fn after_lost_steps(settings: Settings) -> End {
+  var a = End.new(settings)
   for message in ["a", "b", "c"] { _ = a.command(message) }
   expect a.command("d") fails :queue_full
   a.lose_tries()
   expect a.told() == ["1 unconfirmed", "2 unsent", "3 unsent"]
-  if not halts {
-    expect a.command("d") == 4
-    settle(edit a, edit b)
-    expect b.told() == ["command d"] and a.told() == ["4 confirmed"]
-    return
-  }
+  a
+}
 
+test "unless it's set to halt, a link goes on with a schedule whose earlier steps were lost" {
+  var a = after_lost_steps(usual), b = End.new()
+  expect a.command("d") == 4
+  settle(edit a, edit b)
+  expect b.told() == ["command d"] and a.told() == ["4 confirmed"]
+}
+
+test "a link that halts takes no later step until it's resumed, even if a retry is confirmed" {
+  var a = after_lost_steps(Settings { ..usual, halts: true }), b = End.new()
   expect a.command("d") fails :halted
   expect a.written() == [] and a.retry() == 1
   settle(edit a, edit b)
@@ -686,7 +698,7 @@ test "a long schedule" {
   expect b.told() == ["command a", "command b", "command c", "command d"]
 }
 
-test "while halted" {
+test "a halted link refuses only new commands, until it's resumed" {
   var a = End.new(Settings { ..usual, queue_size: 1, halts: true }), b = End.new()
   _ = a.command("a")
   a.link.resume()
@@ -737,22 +749,25 @@ test "a link that halts skips no step, though its program ignores every outcome"
   expect handed == List.filled_by(handed.size, step => "command step {step}")
 }
 
-test "a busy program" {
+test "a confirmation that came in a pause counts, and the next command has its whole wait" {
   var a = End.new(Settings { ..usual, tries: 1 }), b = End.new()
   for message in ["a", "b"] { _ = a.command(message) }
   b.trickle(a.written())
   expect b.told() == ["command a"]
-  if each(true, false) {
-    a.update(120, b.written())
-    expect a.told() == ["1 confirmed"] and a.written() == command_on_lead(7, 2, "b")
-    a.advance(99)
-    expect a.told() == []
-    a.advance(1)
-    expect a.told() == ["2 unconfirmed"]
-  } else {
-    a.update(120, reading_on_lead("20 C"))
-    expect a.told() == ["reading 20 C", "1 unconfirmed", "2 unsent"]
-  }
+
+  a.update(120, b.written())
+  expect a.told() == ["1 confirmed"] and a.written() == command_on_lead(7, 2, "b")
+  a.advance(99)
+  expect a.told() == []
+  a.advance(1)
+  expect a.told() == ["2 unconfirmed"]
+}
+
+test "a pause that brought no confirmation ends the wait, after its bytes are taken in" {
+  var a = End.new(Settings { ..usual, tries: 1 })
+  for message in ["a", "b"] { _ = a.command(message) }
+  a.update(120, reading_on_lead("20 C"))
+  expect a.told() == ["reading 20 C", "1 unconfirmed", "2 unsent"]
 }
 
 test "a perfect lead confirms each command at its first try, however busy the programs are" (
@@ -772,7 +787,7 @@ test "a perfect lead confirms each command at its first try, however busy the pr
   }
 }
 
-test "together, at the edges" {
+test "an update's time counts against a try, unless an unspoiled confirmation comes with it" {
   var a = End.new(), b = End.new()
   _ = a.command("a")
   first_try = a.written()
