@@ -1,128 +1,8 @@
-import codec
 import ./plain
-import ./plain_link { Seen }
-
-const usual = Settings { max_message_size: 32, queue_size: 3, wait_ms: 100, tries: 3, run: 7 }
-const day_ms = 86_400_000
-
-// A link, with all that it has written and told its program since those were last taken.
-type End { link: Link, log: Log = Log {} }
-type Log { written: List<u8> = [], told: List<Text> = [] }
-
-fn Log.note(edit self, event: Event) {
-  match event {
-    :write(bytes) => @written.extend(bytes)
-    :reading(message) => @told.push("reading {message.utf8_lossy()}")
-    :command(message) => @told.push("command {message.utf8_lossy()}")
-    :outcome(number, outcome) => @told.push("{number} {outcome.name}")
-  }
+import ./link_tests/ends {
+  End, command_on_lead, confirmation_on_lead, day_ms, reading_on_lead, settle, usual,
 }
-
-fn End.new(settings: Settings = usual) -> End { End { link: Link.new(settings) } }
-
-fn End.reading(edit self, message: [u8]) { @link.send_reading(message, event => @log.note(event)) }
-
-fn End.command(edit self, message: [u8]) -> Size {
-  @link.send_command(message, event => @log.note(event))
-}
-
-fn End.retry(edit self) -> Size { @link.retry(event => @log.note(event)) }
-
-fn End.feed(edit self, fragment: [u8]) { @link.feed(fragment, event => @log.note(event)) }
-
-// Feeds the bytes one at a time.
-fn End.trickle(edit self, bytes: [u8]) {
-  for byte in bytes { @feed([byte]) }
-}
-
-fn End.advance(edit self, elapsed_ms: Milliseconds) {
-  @link.advance(elapsed_ms, event => @log.note(event))
-}
-
-fn End.update(edit self, elapsed_ms: Milliseconds, fragment: [u8]) {
-  @link.update(elapsed_ms, fragment, event => @log.note(event))
-}
-
-fn End.written(edit self) -> List<u8> { replace(edit @log.written, []) }
-
-fn End.told(edit self) -> List<Text> { replace(edit @log.told, []) }
-
-// The lead is cut for as long as a command's usual tries take.
-fn End.lose_tries(edit self) {
-  for _ in 0..usual.tries { @advance(usual.wait_ms) }
-  _ = @written()
-}
-
-// Carries bytes both ways, until neither end has any more to say.
-fn settle(edit a: End, edit b: End) {
-  while not a.log.written.is_empty() or not b.log.written.is_empty() {
-    b.trickle(a.written())
-    a.trickle(b.written())
-  }
-}
-
-fn on_lead(packet_bytes: [u8]) -> List<u8> { concat([[0], plain.frame(packet_bytes)]) }
-
-fn reading_on_lead(message: [u8]) -> List<u8> { on_lead(concat([[0xf5], message])) }
-
-fn command_on_lead(run: u32, number: u64, message: [u8]) -> List<u8> {
-  on_lead(concat([[0xf6], run.le_bytes(), number.le_bytes(), message]))
-}
-
-fn confirmation_on_lead(run: u32, number: u64) -> List<u8> {
-  on_lead(concat([[0xf7], run.le_bytes(), number.le_bytes()]))
-}
-
-test "zero is refused for the queue size, the wait or the tries, and allowed for the rest" {
-  expect Link.new(Settings { ..usual, queue_size: 0 }) fails :zero_queue_size
-  expect Link.new(Settings { ..usual, wait_ms: 0 }) fails :zero_wait
-  expect Link.new(Settings { ..usual, tries: 0 }) fails :zero_tries
-  _ = Link.new(Settings { max_message_size: 0, queue_size: 1, wait_ms: 1, tries: 1, run: 0 })
-}
-
-test "a link writes README.md's bytes, which were worked out elsewhere" {
-  var a = End.new(), b = End.new()
-  a.reading("1222 C")
-  expect codec.hex(a.written()) == "000cf531323232204320c778b800"
-  _ = a.command("hold")
-  expect codec.hex(a.log.written) == "0003f6070101020101010101010109686f6c644008befa00"
-  b.trickle(a.written())
-  expect codec.hex(b.written()) == "0003f70701010201010101010101057bba5db600"
-}
-
-test "a reading of 8 bytes takes 16 on the lead, and is handed over" (message: [u8; 8]) {
-  var a = End.new(), b = End.new()
-  a.reading(message)
-  bytes = a.written()
-  expect bytes == reading_on_lead(message) and bytes.size == 16
-  b.trickle(bytes)
-  expect b.told() == ["reading {message.utf8_lossy()}"] and b.written() == []
-}
-
-test "a reading at the limit gets through, and any longer one is refused or dropped" {
-  for limit in [0, 8, 236, 237, 238, 249, 250, 251] {
-    var a = End.new(Settings { ..usual, max_message_size: limit })
-    message = "x".repeat(limit)
-    expect a.reading(message + "x") fails :too_long
-    a.reading(message)
-    expect a.written() == reading_on_lead(message)
-
-    for extra in 0..=20 { a.trickle(reading_on_lead("x".repeat(limit + extra))) }
-    expect a.told() == ["reading {message}"] and a.link.counts() == Counts { too_long: 20 }
-  }
-}
-
-test "damaged frames and strays are counted under their own names" {
-  var b = End.new(), flipped = reading_on_lead("1222 C")
-  flipped[3] ^= 1
-  b.trickle(flipped)
-  b.trickle([0x5a, 0x17, 0, 0x5a, 0])
-  for stray in ["", "1222 C", "x".repeat(45)] { b.trickle(plain.frame(stray)) }
-  b.trickle(plain.frame("x".repeat(46)).repeat(4))
-  expect b.told() == [] and b.written() == []
-  expect b.link.counts() == Counts { bad_checksum: 1, malformed: 2, strays: 3, too_long: 4 }
-  expect b.link.counts().dropped() == 7
-}
+import ./link_tests/plain_link { Seen }
 
 test "both ends can send at once, and each one's commands are confirmed in order" {
   var a = End.new(), b = End.new()
@@ -134,46 +14,6 @@ test "both ends can send at once, and each one's commands are confirmed in order
   expect a.told()
     == ["command door open", "reading 1222 C", "1 confirmed", "2 confirmed", "3 confirmed"]
   expect a.link.counts() == Counts {} and b.link.counts() == Counts {}
-}
-
-test "crackle on an idle lead doesn't spoil the next frame, and a stray is only counted" {
-  var a = End.new(), b = End.new()
-  crackle: [u8] = [0x5a, 0x17]
-  a.reading("1222 C")
-  b.trickle(concat([crackle, a.written()]))
-  _ = a.command("hold")
-  b.trickle(concat([crackle, a.written()]))
-  a.trickle(concat([crackle, b.written()]))
-  expect b.told() == ["reading 1222 C", "command hold"] and a.told() == ["1 confirmed"]
-  expect b.link.counts() == Counts { malformed: 2 } and a.link.counts() == Counts { malformed: 1 }
-
-  b.trickle(plain.frame([]))
-  expect b.told() == [] and b.written() == []
-  expect b.link.counts() == Counts { malformed: 2, strays: 1 }
-}
-
-test "a refusal uses no number, and too long comes before a full queue" {
-  var a = End.new(Settings { ..usual, queue_size: 1 })
-  expect a.command("x".repeat(33)) fails :too_long
-  expect a.command("a") == 1
-  expect a.command("x".repeat(33)) fails :too_long
-  expect a.command("b") fails :queue_full
-  expect a.written() == command_on_lead(7, 1, "a")
-  a.trickle(confirmation_on_lead(7, 1))
-  expect a.command("c") == 2 and a.written() == command_on_lead(7, 2, "c")
-}
-
-test "a command at the limit is confirmed, and any longer one is dropped" {
-  for limit in [0, 8, 236, 237, 238, 249, 250, 251] {
-    settings = Settings { ..usual, max_message_size: limit }
-    var a = End.new(settings), b = End.new(settings)
-    for extra in 1..=3 { b.trickle(command_on_lead(7, 1, "x".repeat(limit + extra))) }
-    expect b.written() == [] and b.link.counts() == Counts { too_long: 3 }
-
-    _ = a.command("x".repeat(limit))
-    settle(edit a, edit b)
-    expect b.told() == ["command {"x".repeat(limit)}"] and a.told() == ["1 confirmed"]
-  }
 }
 
 test "only a command with the last one's run and whole number is a repeat" {
@@ -294,26 +134,6 @@ test "after either end restarts, new commands get through, and no old confirmati
   _ = a.command("y")
   settle(edit a, edit b)
   expect b.told() == ["command y"] and a.told() == ["2 confirmed"]
-}
-
-test "a message is refused over the sender's limit, and never confirmed over the receiver's" {
-  var a = End.new(), b = End.new(Settings { ..usual, max_message_size: 8 })
-  expect a.command("x".repeat(33)) fails :too_long
-  expect a.reading("x".repeat(33)) fails :too_long
-  _ = a.command("12345678")
-  settle(edit a, edit b)
-  expect b.told() == ["command 12345678"] and a.told() == ["1 confirmed"]
-
-  a.reading("123456789")
-  _ = a.command("123456789")
-  for _ in 0..3 {
-    settle(edit a, edit b)
-    expect a.told() == []
-    a.advance(100)
-  }
-
-  expect b.told() == [] and a.told() == ["2 unconfirmed"]
-  expect b.link.counts() == Counts { too_long: 4 }
 }
 
 test "a new command isn't taken for a repeat, however many were lost before it" {
@@ -815,48 +635,6 @@ test "the time that comes with a frame's first bytes isn't silence inside it" {
   b.update(day_ms, heat[..10])
   b.update(99, heat[10..])
   expect b.told() == ["command heat"] and b.link.counts() == Counts {}
-}
-
-test "README.md's limit: a logged command can be obeyed after damage, but not if it's in hex" {
-  heat = command_on_lead(7, 1, "heat")
-  expect told_after_shorts(heat, [3, 26]) == ["command heat"]
-
-  hex = codec.hex(heat)
-  last = reading_on_lead(hex).size - 1
-  for first in 1..last {
-    for second in first..last { expect told_after_shorts(hex, [first, second]) == [] }
-  }
-}
-
-// Sends a reading over a lead that shorts the bytes at these places to zero.
-fn told_after_shorts(message: [u8], places: [Int]) -> List<Text> {
-  var a = End.new(Settings { ..usual, max_message_size: message.size })
-  var b = End.new(Settings { ..usual, max_message_size: message.size })
-  a.reading(message)
-  var bytes = a.written()
-  for place in places { bytes[place] = 0 }
-  b.trickle(bytes)
-  b.told()
-}
-
-test "a bad setting is shown as the first that's zero" {
-  no_tries = Settings { ..usual, tries: 0 }
-  no_wait = Settings { ..no_tries, wait_ms: 0 }
-  expect why_refused(Settings { ..no_wait, queue_size: 0 }) == "a link's queue size can't be zero"
-  expect why_refused(no_wait) == "a link's wait can't be zero"
-  expect why_refused(no_tries) == "a link's number of tries can't be zero"
-}
-
-fn why_refused(settings: Settings) -> Text {
-  _ = Link.new(settings) catch refusal { return "{refusal}" }
-  panic("the settings were accepted")
-}
-
-test "each refusal is shown as its reason" {
-  expect "{Refusal.too_long}" == "the message is over the link's limit"
-  expect "{Refusal.halted}" == "the link is halted, since a command was unconfirmed"
-  expect "{Refusal.queue_full}" == "the link's queue of commands is full"
-  expect "{NothingToRetry {}}" == "the link has nothing to retry"
 }
 
 test "one call's events come in the order of the frames that cause them" {

@@ -1,8 +1,8 @@
 // Two links act at the same time, over a lead that loses, damages, delays and chops up bytes. Each
 // call is compared with the plain link's, and the whole history with the rules that must hold.
 import random
-import ./link { Link, Settings }
-import ./plain
+import ../link { Link, Settings }
+import ../plain
 import ./plain_link { Model, Seen, owned }
 
 type Command { number: Int, message: List<u8>, outcome: link.Outcome? = none, retries: Size = 0 }

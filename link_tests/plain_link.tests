@@ -1,8 +1,8 @@
 // A slow, obvious link, written from the ticket and README.md. It keeps a clock and all that it has
 // handed over, which the real one doesn't. It calls none of the package's code.
 
-import ./link { Counts, Event, Outcome, Settings }
-import ./plain
+import ../link { Counts, Event, Outcome, Settings }
+import ../plain
 
 // An event that owns its bytes, or what a call returned.
 pub type Seen =
