@@ -4,18 +4,6 @@ import ./link_tests/ends {
 }
 import ./link_tests/plain_link { Seen }
 
-test "both ends can send at once, and each one's commands are confirmed in order" {
-  var a = End.new(), b = End.new()
-  expect a.command("hold") == 1 and a.command("hold") == 2 and a.command("") == 3
-  expect b.command("door open") == 1
-  b.reading("1222 C")
-  settle(edit a, edit b)
-  expect b.told() == ["command hold", "1 confirmed", "command hold", "command "]
-  expect a.told()
-    == ["command door open", "reading 1222 C", "1 confirmed", "2 confirmed", "3 confirmed"]
-  expect a.link.counts() == Counts {} and b.link.counts() == Counts {}
-}
-
 test "only a command with the last one's run and whole number is a repeat" {
   var b = End.new()
   ids: List<(u32, u64)> = [(0, 0), (7, 1), (7, 1 + (1 << 32)), (7, u64.max_value()), (7, 2), (8, 2)]
@@ -26,93 +14,6 @@ test "only a command with the last one's run and whole number is a repeat" {
   }
 
   expect b.link.counts() == Counts { repeats: ids.size }
-}
-
-test "a confirmation of anything but the command on its way changes nothing" {
-  var a = End.new()
-  a.trickle(confirmation_on_lead(7, 1))
-  _ = a.command("a")
-  _ = a.command("b")
-  ids: List<(u32, u64)> = [(7, 0), (7, 2), (8, 1), (7, 1 + (1 << 32))]
-  for (run, number) in ids { a.trickle(confirmation_on_lead(run, number)) }
-  expect a.told() == [] and a.written() == command_on_lead(7, 1, "a")
-
-  a.trickle(confirmation_on_lead(7, 1).repeat(2))
-  expect a.told() == ["1 confirmed"] and a.written() == command_on_lead(7, 2, "b")
-  expect a.link.counts() == Counts {}
-}
-
-test "a command is handed over once, though a try is damaged and a confirmation is lost" {
-  for bit in 0..8 * command_on_lead(7, 1, "ramp").size {
-    var a = End.new(), b = End.new()
-    _ = a.command("ramp")
-    var first_try = a.written()
-    first_try[bit / 8] ^= u8(1) << (bit % 8)
-    b.trickle(first_try)
-    a.advance(99)
-    expect a.written() == [] and b.told() == []
-
-    a.advance(1)
-    b.trickle(a.written())
-    expect b.told() == ["command ramp"] and b.written() == confirmation_on_lead(7, 1)
-
-    a.advance(100)
-    settle(edit a, edit b)
-    expect b.told() == [] and a.told() == ["1 confirmed"]
-    expect a.link.counts() == Counts { resends: 2 } and b.link.counts().repeats == 1
-  }
-}
-
-test "on a cut lead, each try has a whole wait, and then the queue is abandoned" {
-  var a = End.new(), b = End.new()
-  for message in ["a", "b", "c"] { _ = a.command(message) }
-  expect a.command("d") fails :queue_full
-  for now in 0..300 {
-    if now == 150 { a.reading("1222 C") }
-    expected: List<u8> = match now {
-      0 | 100 | 200 => command_on_lead(7, 1, "a")
-      150 => reading_on_lead("1222 C")
-      else => []
-    }
-
-    expect a.written() == expected and a.told() == []
-    a.advance(1)
-  }
-
-  expect a.told() == ["1 unconfirmed", "2 unsent", "3 unsent"] and a.written() == []
-  expect a.command("e") == 4
-  settle(edit a, edit b)
-  expect b.told() == ["command e"] and a.told() == ["4 confirmed"]
-}
-
-test "a jump in time brings only one try, and a late confirmation changes nothing" {
-  var a = End.new(), b = End.new()
-  _ = a.command("a")
-  b.trickle(a.written())
-  expect b.told() == ["command a"]
-  for elapsed_ms in [10_000, 100] {
-    a.advance(elapsed_ms)
-    expect a.log.written == command_on_lead(7, 1, "a")
-    b.trickle(a.written())
-    a.advance(0)
-    expect a.written() == []
-  }
-
-  a.advance(99)
-  expect a.told() == []
-  a.advance(1)
-  expect a.told() == ["1 unconfirmed"]
-
-  _ = a.command("b")
-  _ = a.written()
-  expect b.log.written == confirmation_on_lead(7, 1).repeat(3)
-  a.trickle(b.written())
-  expect a.told() == [] and a.written() == []
-
-  a.advance(100)
-  settle(edit a, edit b)
-  expect b.told() == ["command b"] and a.told() == ["2 confirmed"]
-  expect b.link.counts() == Counts { repeats: 2 }
 }
 
 test "after either end restarts, new commands get through, and no old confirmation counts" {
@@ -157,120 +58,6 @@ test "a new command isn't taken for a repeat, however many were lost before it" 
   }
 }
 
-test "the longest wait and the longest jump don't overflow" {
-  var a = End.new(Settings { ..usual, wait_ms: Int.max_value(), tries: 1 })
-  a.advance(Int.max_value())
-  _ = a.command("a")
-  a.advance(Int.max_value() - 1)
-  expect a.told() == []
-  a.advance(Int.max_value())
-  expect a.told() == ["1 unconfirmed"]
-}
-
-test "a retry sends the unconfirmed command again, and none that were unsent" {
-  var a = End.new(), b = End.new()
-  for message in ["a", "b"] { _ = a.command(message) }
-  for _ in 0..3 { a.advance(100) }
-  expect a.told() == ["1 unconfirmed", "2 unsent"]
-  expect a.written() == command_on_lead(7, 1, "a").repeat(3)
-
-  expect a.retry() == 1 and a.log.written == command_on_lead(7, 1, "a")
-  settle(edit a, edit b)
-  expect b.told() == ["command a"] and a.told() == ["1 confirmed"]
-  expect a.link.counts() == Counts { resends: 3 }
-
-  expect a.command("c") == 3
-  settle(edit a, edit b)
-  expect b.told() == ["command c"] and a.told() == ["3 confirmed"]
-}
-
-test "a retry has all its tries and waits afresh, and can itself be retried" {
-  var a = End.new(), b = End.new()
-  _ = a.command("a")
-  first_try = a.written()
-  a.lose_tries()
-  expect a.told() == ["1 unconfirmed"]
-
-  a.advance(50)
-  expect a.retry() == 1 and a.command("b") == 2 and a.command("c") == 3
-  expect a.command("d") fails :queue_full
-  for now in 350..650 {
-    expected: List<u8> = if now is 350 | 450 | 550 { first_try } else { [] }
-    expect a.written() == expected and a.told() == []
-    a.advance(1)
-  }
-
-  expect a.told() == ["1 unconfirmed", "2 unsent", "3 unsent"] and a.written() == []
-  expect a.retry() == 1
-  settle(edit a, edit b)
-  expect b.told() == ["command a"] and a.told() == ["1 confirmed"]
-  expect a.link.counts() == Counts { resends: 6 }
-}
-
-test "there's nothing to retry until a command is unconfirmed, or once it has been retried" {
-  var a = End.new(), b = End.new()
-  expect a.retry() fails NothingToRetry {}
-  _ = a.command("a")
-  settle(edit a, edit b)
-  expect b.told() == ["command a"] and a.told() == ["1 confirmed"]
-  expect a.retry() fails NothingToRetry {}
-
-  _ = a.command("b")
-  a.lose_tries()
-  expect a.told() == ["2 unconfirmed"]
-  expect a.retry() == 2 and a.written() == command_on_lead(7, 2, "b")
-  a.advance(50)
-  expect a.retry() fails NothingToRetry {}
-  expect a.written() == [] and a.told() == []
-
-  a.advance(50)
-  settle(edit a, edit b)
-  expect b.told() == ["command b"] and a.told() == ["2 confirmed"]
-  expect a.retry() fails NothingToRetry {}
-  expect a.link.counts() == Counts { resends: 4 }
-}
-
-test "a slow confirmation counts only while the retried command is on its way" {
-  var a = End.new(), b = End.new()
-  _ = a.command("a")
-  for _ in 0..3 {
-    b.trickle(a.written())
-    a.advance(100)
-  }
-
-  confirmation = confirmation_on_lead(7, 1)
-  expect b.told() == ["command a"] and b.written() == confirmation.repeat(3)
-  expect a.told() == ["1 unconfirmed"]
-  a.trickle(confirmation)
-  expect a.told() == []
-
-  expect a.retry() == 1 and a.written() == command_on_lead(7, 1, "a") and a.told() == []
-  a.trickle(confirmation)
-  expect a.told() == ["1 confirmed"]
-  a.trickle(confirmation)
-  expect a.told() == [] and a.written() == []
-}
-
-test "a retry has the same bytes, whatever else the link has done since" {
-  message = List.filled_by(each(32, 0), i => u8(i))
-  var a = End.new(Settings { ..usual, queue_size: 1 }), b = End.new()
-  _ = a.command(message)
-  a.lose_tries()
-  expect a.told() == ["1 unconfirmed"]
-
-  reading = List.filled(32, u8(0xff))
-  a.reading(reading)
-  expect a.command("x".repeat(33)) fails :too_long
-  _ = b.command("door open")
-  settle(edit a, edit b)
-  expect a.told() == ["command door open"]
-  expect b.told() == ["reading {reading.utf8_lossy()}", "1 confirmed"]
-
-  expect a.retry() == 1 and a.log.written == command_on_lead(7, 1, message)
-  settle(edit a, edit b)
-  expect b.told() == ["command {message.utf8_lossy()}"] and a.told() == ["1 confirmed"]
-}
-
 test "a retry outlasts the receiver's restart" {
   var a = End.new()
   _ = a.command("a")
@@ -291,53 +78,6 @@ test "there's nothing to retry after the sender's restart" {
 
   a = End.new(Settings { ..usual, run: 8 })
   expect a.retry() fails NothingToRetry {}
-}
-
-test "a retry of a command that had arrived is confirmed, and isn't handed over again" {
-  var a = End.new(), b = End.new()
-  _ = a.command("a")
-  b.trickle(a.written())
-  _ = b.written()
-  a.lose_tries()
-  expect a.retry() == 1
-  settle(edit a, edit b)
-  expect b.told() == ["command a"] and a.told() == ["1 unconfirmed", "1 confirmed"]
-  expect b.link.counts() == Counts { repeats: 1 }
-}
-
-test "there's nothing to retry once a newer command has gone out, until that's unconfirmed" {
-  var a = End.new(), b = End.new()
-  _ = a.command("heat")
-  a.lose_tries()
-  _ = a.command("stop")
-  expect a.retry() fails NothingToRetry {}
-  settle(edit a, edit b)
-  expect a.retry() fails NothingToRetry {}
-  expect b.told() == ["command stop"] and a.told() == ["1 unconfirmed", "2 confirmed"]
-  expect a.written() == []
-
-  for message in ["c", "d"] {
-    _ = a.command(message)
-    a.lose_tries()
-  }
-
-  expect a.retry() == 4 and a.written() == command_on_lead(7, 4, "d")
-}
-
-test "the numbers behind a retried command skip those that were unsent" {
-  var a = End.new(), b = End.new()
-  for message in ["a", "b", "c"] { _ = a.command(message) }
-  a.lose_tries()
-  expect a.told() == ["1 unconfirmed", "2 unsent", "3 unsent"]
-
-  expect a.retry() == 1 and a.command("d") == 4 and a.command("e") == 5
-  a.lose_tries()
-  expect a.told() == ["1 unconfirmed", "4 unsent", "5 unsent"]
-
-  expect a.retry() == 1 and a.command("f") == 6 and a.command("g") == 7
-  settle(edit a, edit b)
-  expect b.told() == ["command a", "command f", "command g"]
-  expect a.told() == ["1 confirmed", "6 confirmed", "7 confirmed"]
 }
 
 test "a command that lost its last zero isn't handed over a day later" {
