@@ -19,11 +19,6 @@ pub spec fn stuffed_byte(bytes: [u8], at: Int) -> Int {
   if at >= 0 and bytes[at] != 0 { bytes[at] } else { min(next_zero(bytes, at + 1) - at, 255) }
 }
 
-pub proof fn zeros_of_rest(bytes: [u8], from: Int, at: Int) {
-  require 0 <= from <= at <= bytes.size
-  claim next_zero(bytes[from..], at - from) == next_zero(bytes, at) - from
-}
-
 // Until a block could be full, each byte just moves up by one.
 pub proof fn stuffed_at(bytes: [u8], at: Int) {
   decreases bytes.size

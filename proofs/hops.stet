@@ -52,16 +52,6 @@ pub spec fn unstuffed_from(blocks: [u8], from: Int, run: Int) -> List<u8>? {
   )
 }
 
-pub proof fn code_opens_block(blocks: [u8], at: Int) {
-  require 0 <= at < blocks.size
-  claim unstuffed(blocks[at..])
-    == if blocks[at] == 0 { none } else { unstuffed_from(blocks, at + 1, blocks[at] - 1) }
-}
-
-pub proof fn joins_add_up(first: [u8], second: [u8], rest: List<u8>?) {
-  claim joined(first, joined(second, rest)) == joined(first + second, rest)
-}
-
 // The bytes from `from` on become `out`, one for one, until a block could be full.
 pub proof fn unstuffed_in_place(blocks: [u8], from: Int, run: Int, out: [u8]) {
   spec end = from + out.size
