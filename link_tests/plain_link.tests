@@ -1,5 +1,5 @@
-// A slow, obvious link, written from the ticket and README.md. It keeps a clock and all that it has
-// handed over, which the real one doesn't. It calls none of the package's code.
+// A slow, obvious link, written from the ticket and README.md. It keeps a clock, which the real one
+// doesn't. It calls none of the package's code.
 
 import ../link { Counts, Event, Outcome, Settings }
 import ../plain
@@ -33,7 +33,7 @@ pub data Model {
   tried_numbers: List<Int> = [],
   unconfirmed: (Int, List<u8>)? = none,
   is_halted: Bool = false,
-  handed: List<List<u8>> = [],
+  last_handed: List<u8>? = none,
   unfinished: List<Arrival> = [],
   counts: Counts = Counts {},
 }
@@ -127,8 +127,8 @@ fn Model.receive(edit self, bytes: [u8]) -> List<Seen> {
     @counts.too_long += 1
   } else if kind == 0xf6 and bytes.size >= 13 {
     confirmation = write(concat([[0xf7], bytes[1..13]]))
-    if @handed.last() != some(copy bytes) {
-      @handed.push(copy bytes)
+    if @last_handed != some(copy bytes) {
+      @last_handed = copy bytes
       return [:command(copy bytes[13..]), confirmation]
     }
 
