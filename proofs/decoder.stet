@@ -39,10 +39,10 @@ spec fn Decoder.stored_verdicts(self, size: Size) -> [Verdict] {
 }
 
 spec fn short_verdict(opened: short.Opened, frame_size: Int) -> Verdict {
-  require 13 <= frame_size <= 21
+  require short.min_stuffed_size <= frame_size <= short.max_stuffed_size
 
   match opened {
-    :message(row) => :message(row[21 - frame_size..])
+    :message(row) => :message(row[short.max_stuffed_size - frame_size..])
     :malformed => :malformed
     :bad_checksum => :bad_checksum
   }
@@ -50,7 +50,8 @@ spec fn short_verdict(opened: short.Opened, frame_size: Int) -> Verdict {
 
 // A frame that's within the limit has the same verdict under any other limit that it's within.
 proof fn short_verdict_holds(opened: short.Opened, frame: [u8], limit: Int) {
-  require 13 <= frame.size <= min(21, limit + 5), short.is_verdict(opened, frame)
+  require short.min_stuffed_size <= frame.size <= min(short.max_stuffed_size, limit + 5)
+  require short.is_verdict(opened, frame)
   claim short_verdict(opened, frame.size) == wire.verdict(frame, limit)
 
   laws.unstuffing_shrinks(frame)
@@ -105,7 +106,8 @@ proof fn short_frame_is_heard(
   size: Int,
   opened: short.Opened,
 ) {
-  require 0 <= at, 13 <= size <= min(21, before.max_message_size + 5), at + size < fragment.size
+  require short.min_stuffed_size <= size <= min(short.max_stuffed_size, before.max_message_size + 5)
+  require 0 <= at, at + size < fragment.size
   require fragment[at + size] == 0, every i in at..at + size { fragment[i] != 0 }
   require short.is_verdict(opened, fragment[at..at + size])
   require before.has_heard(heard + fragment[..at]), before.filled == 0, after.filled == 0

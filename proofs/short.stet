@@ -1,5 +1,12 @@
 part of short
 
+// The sizes of a short frame without its delimiter, which is how `open` is given it.
+pub const min_stuffed_size = min_size + overhead - 1
+pub const max_stuffed_size = max_size + overhead - 1
+
+// A place is a byte, so it can't tell this lane, far beyond its row, from any later one.
+const farthest_lane = 255 - Int(rows.first_place)
+
 // Which of a message's bytes is in this lane, when a row holds its first word and its last.
 spec fn index_of_lane(size: Int, lane: Int) -> Int {
   if lane < 8 { lane } else { lane + size - 16 }
@@ -86,7 +93,7 @@ spec fn unstuffed_four(bytes: [u8], first: Int) -> [u8] {
 
 // The row has zeros, and then the frame's bytes from after its first code to before its checksum.
 spec fn is_aligned(row: Twins, frame: [u8]) -> Bool {
-  padding = 21 - frame.size
+  padding = max_stuffed_size - frame.size
   0 <= padding <= 8 and every k in 0..16 {
     row[k] == if k < padding { 0 } else { frame[k + 1 - padding] }
   }
@@ -109,7 +116,13 @@ proof fn message_is_aligned(frame: [u8], words: Twins, aligned: Twins) {
   padding = 16 - size
   prove every k in 0..32 {
     Int(layouts[size - min_size].sources[k])
-      == if k % 16 < padding { 128 } else if k % 16 < 8 { k % 16 - padding } else { k % 16 }
+      == if k % 16 < padding {
+        rows.end_place
+      } else if k % 16 < 8 {
+        k % 16 - padding
+      } else {
+        k % 16
+      }
   }
 
   prove every k in 0..32 {
@@ -119,8 +132,8 @@ proof fn message_is_aligned(frame: [u8], words: Twins, aligned: Twins) {
 
 // The codes are followed through the row, and then from `next` through the checksum.
 proof fn frame_is_opened(frame: [u8], aligned: Twins, message: Row, next: Int) {
-  spec padding = 21 - frame.size
-  spec first = min(padding - 1 + frame[0], 143)
+  spec padding = max_stuffed_size - frame.size
+  spec first = min(padding - 1 + frame[0], farthest_lane)
   spec tail = frame[frame.size - 4..]
 
   require is_aligned(aligned, frame), frame[0] != 0
@@ -138,7 +151,7 @@ proof fn frame_is_opened(frame: [u8], aligned: Twins, message: Row, next: Int) {
   end = frame.size - 4
   hops.whole_blocks_end_exactly(frame, 0)
   hops.add_up(frame, 0, end, frame.size)
-  if first < 143 {
+  if first < farthest_lane {
     prove every k in padding..17 {
       code_from(aligned, first, k) + 1 - padding == code_from(frame, 0, k + 1 - padding)
     } by {
@@ -146,7 +159,7 @@ proof fn frame_is_opened(frame: [u8], aligned: Twins, message: Row, next: Int) {
     }
   }
 
-  if 0 <= next < 127 {
+  if 0 <= next < farthest_lane - rows.size {
     prove every k in 0..5 {
       code_from(tail, next, k) + end == code_from(frame, 0, end + k)
     } by {
