@@ -47,6 +47,9 @@ fn take_turn(
   edit incoming: Direction,
   command_count: u32,
 ) {
+  // A real program should call `update`, as README.md advises. Here that would change each seed's
+  // counts, since a resend would go out after this turn's confirmations, and meet other damage.
+  // Two calls are safe only because this program never pauses for more than a fifth of a wait.
   end.advance(step_ms, event => handle(event, edit outgoing, edit incoming))
   take_in(edit end, edit outgoing, edit incoming)
 
