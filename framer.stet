@@ -14,6 +14,7 @@ must only panic explicitly
 import masks
 import ./checksum
 import ./cobs
+import ./delimiters { window, word_size }
 import ./laws
 import ./proofs/blocks
 import ./rows
@@ -112,10 +113,6 @@ spec fn Counts.has_added(self, before: Counts, verdicts: [Verdict]) -> Bool {
     and @too_long == before.too_long + verdicts.count(each => each is :too_long)
     and @bad_checksum == before.bad_checksum + verdicts.count(each => each is :bad_checksum)
 }
-
-// A fragment is searched and copied a window at a time, or a word at a time if it's smaller.
-const window = 32
-const word_size = 8
 
 // After this many bytes with no delimiter, the library's search and copy are faster.
 const max_size_by_steps = 256
@@ -295,7 +292,7 @@ inline fn Decoder.store_by_steps(edit self, fragment: [u8], from: Size, step: Si
       is_appended(@buffer, old @buffer, @filled, fragment, from, first + step)
     }
 
-    run = run_in_step(fragment, first, step, at - first)
+    run = delimiters.run_in_step(fragment, first, step, at - first)
     if run < step {
       @filled = min(filled + run, @too_long_size())
       return at + run
@@ -308,35 +305,6 @@ inline fn Decoder.store_by_steps(edit self, fragment: [u8], from: Size, step: Si
 
   @filled = filled
   if at == fragment.size { at } else { @store_by_search(fragment, at) }
-}
-
-// Counts the bytes from `first + skipped` to the next delimiter, or to the end of the step.
-inline fn run_in_step(fragment: [u8], first: Size, step: Size, skipped: Size) -> Size {
-  require step == window or step == word_size, first + step <= fragment.size, skipped <= step
-  claim result <= step - skipped
-  claim every k in skipped..skipped + result { fragment[first + k] != delimiter }
-  claim skipped + result == step or fragment[first + skipped + result] == delimiter
-
-  delimiters = if step == window {
-    delimiters_in_window(fragment, first)
-  } else {
-    u64(masks.bitmask_x16(k => fragment[first + k % word_size] == delimiter))
-  }
-
-  clear_bits_between(delimiters, skipped, step)
-}
-
-// Counts the bits that are clear from `start` on, and stops at `end`.
-inline fn clear_bits_between(mask: u64, start: Size, end: Size) -> Size {
-  require start <= end <= window
-  claim result <= end - start
-  claim every k in 0..64 {
-    if start <= k < start + result { not has_bit(mask, k) }
-  } by bits
-
-  claim start + result == end or has_bit(mask, start + result) by bits
-
-  ((mask | (1 << end)) >> start).trailing_zeros()
 }
 
 fn Decoder.store_by_search(edit self, fragment: [u8], from: Size) -> Size {
@@ -383,18 +351,18 @@ inline fn Decoder.pass_short_frames(
 
   // This covers at least a window from `at`. It's topped up a frame ahead, so that finding a
   // frame's end doesn't wait for a load whose address depends on the one before.
-  var at = from, delimiters = delimiters_from(fragment, at)
+  var at = from, marks = delimiters.marks_from(fragment, at)
   loop {
     // The mask has every delimiter in the window from `at`, and nothing else.
-    invariant at <= fragment.size and marks_delimiters(delimiters, fragment, at)
+    invariant at <= fragment.size and delimiters.are_marked(marks, fragment, at)
     decreases fragment.size - at
 
     // No bit is set beyond the fragment. Testing that here is cheaper than guarding each use below.
-    size = masks.first_set_bit(delimiters)
+    size = masks.first_set_bit(marks)
     if not @is_short(size) or at + size >= fragment.size { return at }
-    next_delimiters = delimiters_from(fragment, at + window)
-    proof marks_move_on(delimiters, next_delimiters, fragment, at, size + 1)
-    delimiters = (delimiters | (next_delimiters << window)) >> (size + 1)
+    next_marks = delimiters.marks_from(fragment, at + window)
+    proof delimiters.marks_move_on(marks, next_marks, fragment, at, size + 1)
+    marks = (marks | (next_marks << window)) >> (size + 1)
 
     spec before = self
     opened = short.open(fragment[at..at + size])
@@ -405,25 +373,6 @@ inline fn Decoder.pass_short_frames(
 
     at += size + 1
   }
-}
-
-// Returns a bit for each delimiter in the window from `at`, or in as much of it as there is.
-inline fn delimiters_from(fragment: [u8], at: Size) -> u64 {
-  require window <= fragment.size, at < fragment.size + window
-  claim result < 1 << window
-  claim marks_delimiters(result, fragment, at)
-
-  first = min(at, fragment.size - window)
-  delimiters_in_window(fragment, first) >> (at - first)
-}
-
-inline fn delimiters_in_window(fragment: [u8], first: Size) -> u64 {
-  require first + window <= fragment.size
-  claim every k in 0..64 {
-    has_bit(result, k) == (k < window and fragment[first + k] == delimiter)
-  }
-
-  u64(masks.bitmask_x32(k => fragment[first + k] == delimiter))
 }
 
 inline fn Decoder.is_short(self, frame_size: Size) -> Bool {

@@ -121,26 +121,3 @@ proof fn short_frame_is_heard(
   laws.run_is_kept(stream, frame, limit)
   laws.delimiter_ends_frame(stream + frame, limit)
 }
-
-// Each bit is for a delimiter, and none is left out in the window from `at`.
-spec fn marks_delimiters(mask: u64, fragment: [u8], at: Int) -> Bool {
-  0 <= at and every k in 0..64 {
-    is_delimiter = at + k < fragment.size and fragment[at + k] == 0
-    if has_bit(mask, k) { is_delimiter } else { k >= window or not is_delimiter }
-  }
-}
-
-proof fn bits_move_down(mask: u64, count: Int) {
-  require 0 <= count < 64
-  claim every k in 0..64 { has_bit(mask >> count, k) == has_bit(mask, k + count) } by bits
-}
-
-proof fn marks_move_on(mask: u64, next: u64, fragment: [u8], at: Int, count: Int) {
-  require marks_delimiters(mask, fragment, at), marks_delimiters(next, fragment, at + window)
-  require next < 1 << window, 0 <= count <= window
-  claim marks_delimiters((mask | u64(next << window)) >> count, fragment, at + count)
-
-  both = mask | u64(next << window)
-
-  bits_move_down(both, count)
-}
