@@ -1,4 +1,18 @@
+// The lemmas for feeding.stet and judging.stet, and the spec functions that no public claim needs.
 part of framer
+
+// The frame has grown by fragment[from..end], which has no delimiter.
+spec fn Decoder.has_stored(self, before: Decoder, fragment: [u8], from: Int, end: Int) -> Bool {
+  0 <= from <= end <= fragment.size
+    and every i in from..end { fragment[i] != delimiter }
+    and @filled == min(before.filled + end - from, @too_long_size())
+}
+
+// The buffer has those bytes after the ones that it had, unless the frame is now too long.
+spec fn Decoder.has_kept(self, before: Decoder, fragment: [u8], from: Int, end: Int) -> Bool {
+  @filled == @too_long_size()
+    or is_appended(@buffer, before.buffer, before.filled, fragment, from, end)
+}
 
 // The buffer's frame is the `filled` bytes that it had before, and then fragment[from..end].
 spec fn is_appended(
@@ -23,6 +37,10 @@ spec fn is_appended(
 spec fn Decoder.has_judged(self, before: Decoder, verdicts: [Verdict]) -> Bool {
   @counts.has_added(before.counts, verdicts)
     and @messages == before.messages + wire.messages(verdicts)
+}
+
+spec fn Decoder.has_limit_of(self, other: Decoder) -> Bool {
+  @buffer.size == other.buffer.size and @max_message_size == other.max_message_size
 }
 
 // The buffer has the right size, and doesn't start with a delimiter.
@@ -72,10 +90,6 @@ proof fn run_is_heard(
 
   run = fragment[from..end]
   laws.run_is_kept(heard + fragment[..from], run, before.max_message_size)
-}
-
-spec fn Decoder.has_limit_of(self, other: Decoder) -> Bool {
-  @buffer.size == other.buffer.size and @max_message_size == other.max_message_size
 }
 
 proof fn delimiter_is_heard(after: Decoder, before: Decoder, heard: [u8], fragment: [u8], at: Int) {
