@@ -106,8 +106,10 @@ pub data Counts {
 
 pub fn Counts.dropped(self) -> Int { @malformed + @too_long + @bad_checksum }
 
-// This overflows after 2^56 frames. It's kept apart so that it's the only panic that's allowed.
-inline fn count_frame(edit count: Size) { count += 1 }
+// Every count in the package goes up by this, including a link's count of its commands. It
+// overflows at 2^56, and is kept apart so that it's the only panic that's allowed. A user's claim
+// may say `never panics except [framer.count_frame]`, so it has to keep this name.
+internal inline fn count_frame(edit count: Size) { count += 1 }
 
 // Finds the messages in a stream that arrives in fragments.
 pub type Decoder {

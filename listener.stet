@@ -3,7 +3,7 @@
 
 must only panic explicitly
 
-import ./framer { Decoder }
+import ./framer { Decoder, count_frame }
 import ./link { Milliseconds }
 
 pub type Listener {
@@ -30,7 +30,7 @@ pub fn Listener.feed(edit self, fragment: [u8], deliver: fn([u8])) {
   var start: Size = 0
   if @is_skipping {
     start = fragment.find(framer.delimiter) else return
-    count(edit @spoiled)
+    count_frame(edit @spoiled)
     @is_skipping = false
   }
 
@@ -45,6 +45,3 @@ pub fn Listener.advance(edit self, elapsed_ms: Milliseconds) {
     @is_skipping = true
   }
 }
-
-// This overflows at 2^56. It's kept apart so that it's the only panic that's allowed.
-inline fn count(edit total: Size) { total += 1 }

@@ -2,6 +2,7 @@
 
 must only panic explicitly
 
+import ./framer { count_frame }
 import ./link { Event, Milliseconds, NothingToRetry, Refusal, Settings }
 import ./packet { Id, Packet }
 import ./ring { Ring, Slot }
@@ -68,7 +69,7 @@ pub fn Protocol.send_command(edit self, message: [u8], act: fn(Action)) -> Size 
   if @is_halted { fail :halted }
   if @queue.is_full() { fail :queue_full }
 
-  count(edit @given)
+  count_frame(edit @given)
   @can_retry = false
   @queue.push(message)
   if @queue.size == 1 { @start_oldest(act) }
@@ -78,7 +79,7 @@ pub fn Protocol.send_command(edit self, message: [u8], act: fn(Action)) -> Size 
 pub fn Protocol.retry(edit self, act: fn(Action)) -> Size fails NothingToRetry {
   if not @can_retry { fail NothingToRetry {} }
 
-  count(edit @resends)
+  count_frame(edit @resends)
   @can_retry = false
   @queue.restore_oldest()
   @try_oldest(1, act)
@@ -90,12 +91,13 @@ pub fn Protocol.resume(edit self) { @is_halted = false }
 // Takes what was in an intact frame, which is none for a stray.
 pub fn Protocol.receive(edit self, incoming: Packet?, act: fn(Action)) {
   match incoming {
-    none => count(edit @strays)
-    some(:reading(message) | :command(_, message)) if @is_too_long(message) => count(edit @too_long)
+    none => count_frame(edit @strays)
+    some(:reading(message) | :command(_, message)) if @is_too_long(message) =>
+      count_frame(edit @too_long)
     some(:reading(message)) => act(:tell(:reading(message)))
     some(:command(id, message)) => {
       if @last_handed == id and @last_handed_bytes.message() == message {
-        count(edit @repeats)
+        count_frame(edit @repeats)
       } else {
         @last_handed = id
         @last_handed_bytes.store(message)
@@ -118,7 +120,7 @@ pub fn Protocol.advance(edit self, elapsed_ms: Milliseconds, act: fn(Action)) {
   if elapsed_ms < @wait_left_ms {
     @wait_left_ms -= elapsed_ms
   } else if @tries_made < @settings.tries {
-    count(edit @resends)
+    count_frame(edit @resends)
     @try_oldest(@tries_made + 1, act)
   } else {
     @give_up(act)
@@ -155,6 +157,3 @@ fn Protocol.give_up(edit self, act: fn(Action)) {
 fn Protocol.oldest_id(self) -> Id { Id { run: @settings.run, number: u64(@last_tried) } }
 
 fn Protocol.is_too_long(self, message: [u8]) -> Bool { message.size > @settings.max_message_size }
-
-// This overflows at 2^56. It's kept apart so that it's the only panic that's allowed.
-inline fn count(edit total: Size) { total += 1 }

@@ -4,8 +4,6 @@ import ./laws
 import ./link { Link, Milliseconds }
 import ./link_history
 import ./link_silence
-import ./listener
-import ./protocol
 import ./wire
 
 // On `feed` itself, these claims would bind each user's `deliver` too, which then couldn't print or
@@ -110,7 +108,7 @@ pub fn send_amid_noise(
 pub fn feed_link(edit end: Link, fragment: [u8]) {
   claim never allocates
   claim terminates
-  claim never panics except [framer.count_frame, listener.count, protocol.count]
+  claim never panics except [framer.count_frame]
 
   end.feed(fragment, _ => {})
 }
@@ -118,7 +116,7 @@ pub fn feed_link(edit end: Link, fragment: [u8]) {
 pub fn advance_link(edit end: Link, elapsed_ms: Milliseconds) {
   claim never allocates
   claim terminates
-  claim never panics except [protocol.count]
+  claim never panics except [framer.count_frame]
 
   end.advance(elapsed_ms, _ => {})
 }
@@ -126,7 +124,7 @@ pub fn advance_link(edit end: Link, elapsed_ms: Milliseconds) {
 pub fn update_link(edit end: Link, elapsed_ms: Milliseconds, fragment: [u8]) {
   claim never allocates
   claim terminates
-  claim never panics except [framer.count_frame, listener.count, protocol.count]
+  claim never panics except [framer.count_frame]
 
   end.update(elapsed_ms, fragment, _ => {})
 }
@@ -150,7 +148,7 @@ pub fn send_reading_by_link(edit end: Link, message: [u8]) {
 pub fn send_command_by_link(edit end: Link, message: [u8]) -> Size {
   claim never allocates
   claim terminates
-  claim never panics except [protocol.count]
+  claim never panics except [framer.count_frame]
 
   end.send_command(message, _ => {})
 }
@@ -158,7 +156,7 @@ pub fn send_command_by_link(edit end: Link, message: [u8]) -> Size {
 pub fn retry_by_link(edit end: Link) -> Size {
   claim never allocates
   claim terminates
-  claim never panics except [protocol.count]
+  claim never panics except [framer.count_frame]
 
   end.retry(_ => {})
 }
