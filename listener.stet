@@ -19,8 +19,8 @@ pub type Listener {
 }
   claim @decoder.is_faithful() and @wait_left_ms <= @wait_ms
 
-pub fn Listener.new(max_message_size: Size, wait_ms: Milliseconds) -> Listener {
-  Listener { decoder: Decoder.new(max_message_size), wait_ms, wait_left_ms: wait_ms }
+pub fn Listener.new(max_packet_size: Size, wait_ms: Milliseconds) -> Listener {
+  Listener { decoder: Decoder.new(max_packet_size), wait_ms, wait_left_ms: wait_ms }
 }
 
 pub fn Listener.feed(edit self, fragment: [u8], deliver: fn([u8])) {
