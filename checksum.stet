@@ -2,7 +2,7 @@
 
 import crc
 import ./rows
-import ./wire
+import ./proofs/wire
 
 part proofs/checksum
 

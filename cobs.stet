@@ -4,11 +4,11 @@
 // aren't zero. A zero belongs after every block but the last, unless its code is 255.
 
 import masks
-import ./laws
+import ./proofs/laws
 import ./proofs/blocks { code_for, next_zero, starts_stuffed, stuffed_byte }
 import ./proofs/hops { code_from, joined, unstuffed_byte, unstuffed_from }
 import ./rows { Row }
-import ./wire
+import ./proofs/wire
 
 part proofs/stuffing, proofs/unstuffing
 

@@ -18,11 +18,11 @@ import masks
 import ./checksum
 import ./cobs
 import ./delimiters { window, word_size }
-import ./laws
+import ./proofs/laws
 import ./proofs/blocks
 import ./rows
 import ./short
-import ./wire { Verdict }
+import ./proofs/wire { Verdict }
 
 part feeding, judging, proofs/decoder
 

@@ -11,7 +11,7 @@ import ./framer
 import ./listener { Listener }
 import ./packet { Packet }
 import ./protocol { Action, Protocol }
-import ./wire
+import ./proofs/wire
 
 pub type Milliseconds = Int where it >= 0
 

@@ -1,10 +1,10 @@
 // This file is only here for its proofs, and the package's users can't import it.
 import ./framer { Counts, Decoder }
-import ./laws
+import ./proofs/laws
 import ./link { Link, Milliseconds }
-import ./link_history
-import ./link_silence
-import ./wire
+import ./proofs/link_history
+import ./proofs/link_silence
+import ./proofs/wire
 
 // On `feed` itself, these claims would bind each user's `deliver` too, which then couldn't print or
 // copy a message.

@@ -2,11 +2,11 @@
 // overlap. They fit in one vector, so nothing here branches on its size or on where its zeros are.
 
 import ./checksum
-import ./laws
+import ./proofs/laws
 import ./proofs/blocks { code_for, next_zero, starts_stuffed }
 import ./proofs/hops { code_from, unstuffed_byte }
 import ./rows { Row, Twins }
-import ./wire
+import ./proofs/wire
 
 part proofs/short
 

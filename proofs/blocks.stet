@@ -1,6 +1,6 @@
 // Describes stuffing a byte at a time, which is how the code's loops and vectors see it.
-import ../laws
-import ../wire { stuffed }
+import ./laws
+import ./wire { stuffed }
 
 // Where the first zero from `from` on is, or the size if there's none.
 pub spec fn next_zero(bytes: [u8], from: Int) -> Int {

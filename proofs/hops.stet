@@ -1,5 +1,5 @@
 // Describes unstuffing as following the codes, which is how the code's loops and vectors see it.
-import ../wire { unstuffed }
+import ./wire { unstuffed }
 
 // Follows the codes from the one at `from`, and gives the first place from `limit` on that they
 // lead to. A code of zero stops them there.

@@ -1,8 +1,8 @@
 // This file is only here for its proofs. It says what each of a link's calls does, in terms of what
 // a real closure is given.
-import ./link { Milliseconds, Outcome }
-import ./packet { Id, Packet }
-import ./protocol { Action, Protocol }
+import ../link { Milliseconds, Outcome }
+import ../packet { Id, Packet }
+import ../protocol { Action, Protocol }
 
 pub data Command { id: Id, message: List<u8> }
 pub data Report { number: Size, outcome: Outcome }

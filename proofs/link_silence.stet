@@ -1,8 +1,8 @@
 // This file is only here for its proofs. It says what a silence does to a real Listener, whatever
 // that has heard before.
 import ./laws
-import ./link { Milliseconds }
-import ./listener { Listener }
+import ../link { Milliseconds }
+import ../listener { Listener }
 import ./wire
 
 // After a whole wait of silence, what's delivered owes nothing to any earlier byte. If a frame was
