@@ -46,8 +46,8 @@ inline fn Decoder.end_short_frame(
   }
 }
 
-// A claim can't name a call of `deliver`, so those here go by this record. proved.stet shows that
-// the two agree.
+// A claim can't name a call of `deliver`, so those here go by this record. proofs/framing.stet
+// shows that the two agree.
 inline fn hand_over(message: [u8], deliver: fn([u8]), edit messages: ProofOnly<List<List<u8>>>) {
   claim messages == old messages + [message]
 

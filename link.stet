@@ -187,5 +187,5 @@ fn encode(outgoing: Packet, edit buffer: [u8]) -> Size {
   1 + (framer.encode(edit buffer[1..], size) catch _ { out_of_room() })
 }
 
-// `Link.new` makes room for the largest packet, and proved.stet shows that this is never called.
+// `Link.new` makes room for any packet, and proofs/link_safety.stet shows that this isn't called.
 fn out_of_room() -> never { panic("the buffer has room for any packet") }

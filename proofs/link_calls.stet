@@ -1,5 +1,4 @@
-// This file is only here for its proofs. It says what each of a link's calls does, in terms of what
-// a real closure is given.
+// Proves what each of a link's calls does, in terms of what a real closure is given.
 import ../link { Milliseconds, Outcome }
 import ../packet { Id, Packet }
 import ../protocol { Action, Protocol }

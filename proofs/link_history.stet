@@ -1,6 +1,6 @@
-// This file is only here for its proofs. It joins two real Protocols by a lead that may lose and
-// delay any packet, and proves the rules for one end's commands after any series of steps. The
-// other end's commands are the same case, with the names swapped.
+// Joins two real Protocols by a lead that may lose and delay any packet, and proves the rules for
+// one end's commands after any series of steps. The other end's commands are the same case, with
+// the names swapped.
 import ../link { Milliseconds, Outcome, Settings }
 import ./link_calls { Command, Did, is_last_handed, number_at }
 import ../packet { Id, Packet }

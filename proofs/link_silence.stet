@@ -1,5 +1,4 @@
-// This file is only here for its proofs. It says what a silence does to a real Listener, whatever
-// that has heard before.
+// Proves what a silence does to a real Listener, whatever that has heard before.
 import ./laws
 import ../link { Milliseconds }
 import ../listener { Listener }
