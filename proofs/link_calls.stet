@@ -6,7 +6,9 @@ import ../protocol { Action, Protocol }
 pub data Command { id: Id, message: List<u8> }
 pub data Report { number: Size, outcome: Outcome }
 
-// All that one call sent, and all that it told the program.
+// All that one call sent, and all that it told the program. Each function here fills in an empty
+// one that it's given. It can't be their result, since a refused call has none, and its claims have
+// to say that it did nothing.
 pub data Did {
   sent_readings: List<List<u8>> = [],
   tries: List<Command> = [],
@@ -134,43 +136,43 @@ pub fn resume(edit end: Protocol) {
   end.resume()
 }
 
-pub fn advance(edit end: Protocol, elapsed_ms: Milliseconds) -> Did {
+pub fn advance(edit end: Protocol, elapsed_ms: Milliseconds, edit did: Did) {
+  require did == Did {}
   spec before = old end
   claim if before.queue.size == 0 {
-    result == Did {} and identical(end, before)
+    did == Did {} and identical(end, before)
   } else if elapsed_ms < before.wait_left_ms {
-    result == Did {}
+    did == Did {}
       and has_same_commands(end, before)
       and end.tries_made == before.tries_made
       and end.wait_left_ms == before.wait_left_ms - elapsed_ms
   } else if before.tries_made < before.settings.tries {
-    has_tried(end, result, before.tries_made + 1)
+    has_tried(end, did, before.tries_made + 1)
       and has_same_commands(end, before)
-      and result.reports == []
+      and did.reports == []
   } else {
     end.queue.size == 0
-      and result.tries == []
-      and result.reports.size == before.queue.size
+      and did.tries == []
+      and did.reports.size == before.queue.size
       and end.can_retry
       and end.queue.in_first_slot() == before.queue.messages()[0]
   }
 
-  claim every i, report in result.reports {
+  claim every i, report in did.reports {
     report.number == number_at(before, i)
       and report.outcome == if i == 0 { Outcome.unconfirmed } else { Outcome.unsent }
   }
 
-  claim result == Did { tries: result.tries, reports: result.reports }
-  claim end.is_halted == (before.is_halted or (before.settings.halts and result.reports.size > 0))
+  claim did == Did { tries: did.tries, reports: did.reports }
+  claim end.is_halted == (before.is_halted or (before.settings.halts and did.reports.size > 0))
   claim end.given == before.given and end.last_tried == before.last_tried
   claim end.settings == before.settings and has_same_last_handed(end, before)
 
-  var did = Did {}
   end.advance(elapsed_ms, action => did.note(action))
-  did
 }
 
-pub fn receive(edit end: Protocol, incoming: Packet?) -> Did {
+pub fn receive(edit end: Protocol, incoming: Packet?, edit did: Did) {
+  require did == Did {}
   spec before = old end
   spec limit = before.settings.max_message_size
   spec is_confirmed = incoming is some(:confirmation(id))
@@ -179,28 +181,28 @@ pub fn receive(edit end: Protocol, incoming: Packet?) -> Did {
     and id.number == before.last_tried
 
   claim match incoming {
-    some(:reading(message)) if message.size <= limit => result == Did { handed_readings: [message] }
+    some(:reading(message)) if message.size <= limit => did == Did { handed_readings: [message] }
     some(:command(id, message)) if message.size <= limit => {
-      result.confirmations == [id]
-        and result.handed_commands
+      did.confirmations == [id]
+        and did.handed_commands
           == (if is_last_handed(before, id, message) { [] } else { [message] })
-        and result == Did { confirmations: [id], handed_commands: result.handed_commands }
+        and did == Did { confirmations: [id], handed_commands: did.handed_commands }
     }
     some(:confirmation(_)) if is_confirmed => {
-      result == Did { tries: result.tries, reports: result.reports }
-        and result.reports.size == 1
-        and result.reports[0].number == before.last_tried
-        and result.reports[0].outcome is :confirmed
+      did == Did { tries: did.tries, reports: did.reports }
+        and did.reports.size == 1
+        and did.reports[0].number == before.last_tried
+        and did.reports[0].outcome is :confirmed
         and end.queue.messages() == before.queue.messages()[1..]
         and not end.can_retry
         and if end.queue.size > 0 {
-          has_tried(end, result, 1) and end.last_tried == number_at(before, 1)
+          has_tried(end, did, 1) and end.last_tried == number_at(before, 1)
         } else {
-          result.tries == [] and end.last_tried == before.last_tried
+          did.tries == [] and end.last_tried == before.last_tried
         }
     }
-    some(:confirmation(_)) => result == Did {} and identical(end, before)
-    else => result == Did {}
+    some(:confirmation(_)) => did == Did {} and identical(end, before)
+    else => did == Did {}
   }
 
   claim is_confirmed or (has_same_commands(end, before) and has_same_wait(end, before))
@@ -213,7 +215,5 @@ pub fn receive(edit end: Protocol, incoming: Packet?) -> Did {
   claim end.settings == before.settings and end.given == before.given
   claim end.is_halted == before.is_halted
 
-  var did = Did {}
   end.receive(incoming, action => did.note(action))
-  did
 }

@@ -202,7 +202,8 @@ pub fn History.resume(edit self) {
 }
 
 pub fn History.pass_time(edit self, elapsed_ms: Milliseconds) {
-  did = link_calls.advance(edit @sender, elapsed_ms)
+  var did = Did {}
+  link_calls.advance(edit @sender, elapsed_ms, edit did)
   if did.reports.last_where(report => report.outcome is :unconfirmed) is some(latest) {
     @log.to_retry = Id { run: @sender.settings.run, number: u64(latest.number) }
     @log.has_failed = true
@@ -217,7 +218,8 @@ pub fn History.carry_try(edit self, lost: Size) {
 
   attempt = @log.tries[@tries_passed + lost]
   @tries_passed += lost + 1
-  did = link_calls.receive(edit @receiver, :command(attempt.id, attempt.message))
+  var did = Did {}
+  link_calls.receive(edit @receiver, :command(attempt.id, attempt.message), edit did)
   @log.handed.append(did.handed_commands.map(message => Command { id: attempt.id, message }))
   @log.confirmations.extend(did.confirmations)
 }
@@ -226,7 +228,8 @@ pub fn History.carry_try(edit self, lost: Size) {
 pub fn History.carry_back(edit self, incoming: Packet?) {
   require if incoming is some(:confirmation(id)) { @log.confirmations.has(id) }
 
-  did = link_calls.receive(edit @sender, incoming)
+  var did = Did {}
+  link_calls.receive(edit @sender, incoming, edit did)
   @log.note_sender(@sender.settings.run, did)
 }
 
@@ -262,11 +265,13 @@ pub fn History.retry_at_receiver(edit self) {
 pub fn History.resume_receiver(edit self) { link_calls.resume(edit @receiver) }
 
 pub fn History.pass_receiver_time(edit self, elapsed_ms: Milliseconds) {
-  _ = link_calls.advance(edit @receiver, elapsed_ms)
+  var did = Did {}
+  link_calls.advance(edit @receiver, elapsed_ms, edit did)
 }
 
 pub fn History.carry_other(edit self, incoming: Packet?) {
   require incoming is not some(:command(_, _))
 
-  _ = link_calls.receive(edit @receiver, incoming)
+  var did = Did {}
+  link_calls.receive(edit @receiver, incoming, edit did)
 }
