@@ -154,12 +154,13 @@ pub fn Link.update(edit self, elapsed_ms: Milliseconds, fragment: [u8], handle: 
 
 pub fn Link.counts(self) -> Counts {
   frames = @listener.decoder.counts
+  packets = @protocol.receiver.counts
   Counts {
     resends: @protocol.resends,
-    repeats: @protocol.repeats,
-    strays: @protocol.strays,
+    repeats: packets.repeats,
+    strays: packets.strays,
     malformed: frames.malformed + @listener.spoiled,
-    too_long: frames.too_long + @protocol.too_long,
+    too_long: frames.too_long + packets.too_long,
     bad_checksum: frames.bad_checksum,
   }
 }

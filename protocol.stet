@@ -5,7 +5,8 @@ must only panic explicitly
 import ./framer { count_frame }
 import ./link { Event, Milliseconds, NothingToRetry, Refusal, Settings }
 import ./packet { Id, Packet }
-import ./ring { Ring, Slot }
+import ./receiver { Receiver }
+import ./ring { Ring }
 
 pub type Action = send(Packet) | tell(Event)
 
@@ -27,21 +28,12 @@ pub type Protocol {
   // Only `resume` ends a halt. After a confirmed retry, the unsent commands are still missing.
   pub readonly is_halted: Bool = false,
 
-  // The lead keeps its order, and a sender never goes back, so only this command can come again.
-  // Its bytes tell it from another with the same id, whose sender reused a run number.
-  pub readonly last_handed: Id? = none,
-  pub readonly last_handed_bytes: Slot,
-
   pub readonly resends: Size = 0,
-  pub readonly repeats: Size = 0,
-  pub readonly strays: Size = 0,
-
-  // The decoder has room for a command's header, so it passes a reading that's a little too long.
-  pub readonly too_long: Size = 0,
+  pub readonly receiver: Receiver,
 }
   claim @queue.size <= @given and @queue.max_message_size == @settings.max_message_size
   claim @queue.capacity() == @settings.queue_size
-  claim @last_handed_bytes.capacity() == @settings.max_message_size
+  claim @receiver.max_message_size == @settings.max_message_size
   claim @last_tried <= @given - max(@queue.size - 1, 0)
   claim if @can_retry { @queue.size == 0 and @given > 0 }
 
@@ -55,7 +47,7 @@ pub fn Protocol.new(settings: Settings) -> Protocol {
   Protocol {
     settings,
     queue: Ring.new(settings.queue_size, settings.max_message_size),
-    last_handed_bytes: Slot.new(settings.max_message_size),
+    receiver: Receiver.new(settings.max_message_size),
   }
 }
 
@@ -91,27 +83,19 @@ pub fn Protocol.resume(edit self) { @is_halted = false }
 // Takes what was in an intact frame, which is none for a stray.
 pub fn Protocol.receive(edit self, incoming: Packet?, act: fn(Action)) {
   match incoming {
-    none => count_frame(edit @strays)
-    some(:reading(message) | :command(_, message)) if @is_too_long(message) =>
-      count_frame(edit @too_long)
-    some(:reading(message)) => act(:tell(:reading(message)))
-    some(:command(id, message)) => {
-      if @last_handed == id and @last_handed_bytes.message() == message {
-        count_frame(edit @repeats)
-      } else {
-        @last_handed = id
-        @last_handed_bytes.store(message)
-        act(:tell(:command(message)))
-      }
-
-      act(:send(:confirmation(id)))
-    }
-    some(:confirmation(id)) => if @queue.size > 0 and id == @oldest_id() {
-      @queue.remove_oldest()
-      act(:tell(:outcome(@last_tried, :confirmed)))
-      if @queue.size > 0 { @start_oldest(act) }
-    }
+    none => @receiver.take_stray()
+    some(:reading(message)) => @receiver.take_reading(message, act)
+    some(:command(id, message)) => @receiver.take_command(id, message, act)
+    some(:confirmation(id)) => @take_confirmation(id, act)
   }
+}
+
+fn Protocol.take_confirmation(edit self, id: Id, act: fn(Action)) {
+  if @queue.size == 0 or id != @oldest_id() { return }
+
+  @queue.remove_oldest()
+  act(:tell(:outcome(@last_tried, :confirmed)))
+  if @queue.size > 0 { @start_oldest(act) }
 }
 
 pub fn Protocol.advance(edit self, elapsed_ms: Milliseconds, act: fn(Action)) {

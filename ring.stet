@@ -2,22 +2,7 @@
 
 must only panic explicitly
 
-// Room for one message.
-pub type Slot { bytes: List<u8>, size: Size = 0 } where size <= bytes.size
-
-pub fn Slot.new(capacity: Size) -> Slot { Slot { bytes: List.filled(capacity, u8(0)) } }
-
-pub fn Slot.capacity(self) -> Size { @bytes.size }
-
-pub fn Slot.message(self) -> [u8] { @bytes[..@size] }
-
-pub fn Slot.store(edit self, message: [u8]) {
-  require message.size <= @capacity()
-  claim @message() == message and @capacity() == (old self).capacity()
-
-  @bytes[..message.size].copy_from(message)
-  @size = message.size
-}
+import ./slot { Slot }
 
 pub type Ring {
   pub readonly max_message_size: Size,
@@ -25,7 +10,7 @@ pub type Ring {
   first: Size = 0,
   pub readonly size: Size = 0,
 } where first < slots.size and size <= slots.size
-  claim every slot in @slots { slot.bytes.size == @max_message_size }
+  claim every slot in @slots { slot.capacity() == @max_message_size }
 
 pub spec fn Ring.capacity(self) -> Int { @slots.size }
 
@@ -33,11 +18,11 @@ pub spec fn Ring.capacity(self) -> Int { @slots.size }
 pub spec fn Ring.messages(self) -> [List<u8>] {
   claim result.size == @size
 
-  (@slots[@first..] + @slots[..@first])[..@size].map(slot => slot.bytes[..slot.size])
+  (@slots[@first..] + @slots[..@first])[..@size].map(slot => slot.message())
 }
 
 // This is the oldest message, if there is one.
-pub spec fn Ring.in_first_slot(self) -> [u8] { @slots[@first].bytes[..@slots[@first].size] }
+pub spec fn Ring.in_first_slot(self) -> [u8] { @slots[@first].message() }
 
 pub fn Ring.new(capacity: Size, max_message_size: Size) -> Ring {
   require capacity > 0

@@ -59,12 +59,11 @@ pub spec fn has_same_wait(end: Protocol, before: Protocol) -> Bool {
 }
 
 spec fn has_same_last_handed(end: Protocol, before: Protocol) -> Bool {
-  end.last_handed == before.last_handed
-    and end.last_handed_bytes.message() == before.last_handed_bytes.message()
+  identical(end.receiver.last_handed, before.receiver.last_handed)
 }
 
 pub spec fn is_last_handed(end: Protocol, id: Id, message: [u8]) -> Bool {
-  end.last_handed == id and end.last_handed_bytes.message() == message
+  end.receiver.last_handed.id == id and end.receiver.last_handed.bytes.message() == message
 }
 
 pub fn send_reading(end: Protocol, message: [u8], edit did: Did) {

@@ -76,7 +76,7 @@ pub type History {
       last = @log.handed[@log.handed.size - 1]
       is_last_handed(@receiver, last.id, last.message)
     } else {
-      @receiver.last_handed is none
+      @receiver.receiver.last_handed.id is none
     }
 
 // The first command was given before the second.
