@@ -1,84 +1,41 @@
-// A link's rules, in terms of packets. link.stet turns those into frames and back.
+// A link's rules, in terms of packets. Its two halves share nothing, and sender.stet and
+// receiver.stet have the rules of each. link.stet turns the packets into frames and back.
 
 must only panic explicitly
 
-import ./framer { count_frame }
 import ./link { Event, Milliseconds, NothingToRetry, Refusal, Settings }
-import ./packet { Id, Packet }
+import ./packet { Packet }
 import ./receiver { Receiver }
-import ./ring { Ring }
+import ./sender { Sender }
 
 pub type Action = send(Packet) | tell(Event)
 
-pub type Protocol {
-  pub readonly settings: Settings,
-
-  // The commands that await an outcome. The oldest is on its way, and its number is `last_tried`.
-  // The rest are the newest that were given, so the numbers may skip after one that was retried.
-  pub readonly queue: Ring,
-  pub readonly given: Size = 0,  // This is also the newest command's number.
-  pub readonly last_tried: Size = 0,
-  pub readonly tries_made: Size = 0,
-  pub readonly wait_left_ms: Milliseconds = 0,
-
-  // The last command that was tried is unconfirmed. Once a newer one has gone out, a retry could
-  // hand it over out of order or twice, so there's nothing to retry.
-  pub readonly can_retry: Bool = false,
-
-  // Only `resume` ends a halt. After a confirmed retry, the unsent commands are still missing.
-  pub readonly is_halted: Bool = false,
-
-  pub readonly resends: Size = 0,
-  pub readonly receiver: Receiver,
-}
-  claim @queue.size <= @given and @queue.max_message_size == @settings.max_message_size
-  claim @queue.capacity() == @settings.queue_size
-  claim @receiver.max_message_size == @settings.max_message_size
-  claim @last_tried <= @given - max(@queue.size - 1, 0)
-  claim if @can_retry { @queue.size == 0 and @given > 0 }
+pub type Protocol { pub readonly sender: Sender, pub readonly receiver: Receiver }
+  claim @receiver.max_message_size == @sender.settings.max_message_size
 
 pub spec fn Protocol.max_packet_size(self) -> Int {
-  @settings.max_message_size + packet.header_size
+  @sender.settings.max_message_size + packet.header_size
 }
 
 pub fn Protocol.new(settings: Settings) -> Protocol {
   require settings.queue_size > 0
 
-  Protocol {
-    settings,
-    queue: Ring.new(settings.queue_size, settings.max_message_size),
-    receiver: Receiver.new(settings.max_message_size),
-  }
+  Protocol { sender: Sender.new(settings), receiver: Receiver.new(settings.max_message_size) }
 }
 
 pub fn Protocol.send_reading(self, message: [u8], act: fn(Action)) fails Refusal {
-  if @is_too_long(message) { fail :too_long }
-  act(:send(:reading(message)))
+  @sender.send_reading(message, act)
 }
 
 pub fn Protocol.send_command(edit self, message: [u8], act: fn(Action)) -> Size fails Refusal {
-  if @is_too_long(message) { fail :too_long }
-  if @is_halted { fail :halted }
-  if @queue.is_full() { fail :queue_full }
-
-  count_frame(edit @given)
-  @can_retry = false
-  @queue.push(message)
-  if @queue.size == 1 { @start_oldest(act) }
-  @given
+  @sender.send_command(message, act)
 }
 
 pub fn Protocol.retry(edit self, act: fn(Action)) -> Size fails NothingToRetry {
-  if not @can_retry { fail NothingToRetry {} }
-
-  count_frame(edit @resends)
-  @can_retry = false
-  @queue.restore_oldest()
-  @try_oldest(1, act)
-  @last_tried
+  @sender.retry(act)
 }
 
-pub fn Protocol.resume(edit self) { @is_halted = false }
+pub fn Protocol.resume(edit self) { @sender.resume() }
 
 // Takes what was in an intact frame, which is none for a stray.
 pub fn Protocol.receive(edit self, incoming: Packet?, act: fn(Action)) {
@@ -86,58 +43,10 @@ pub fn Protocol.receive(edit self, incoming: Packet?, act: fn(Action)) {
     none => @receiver.take_stray()
     some(:reading(message)) => @receiver.take_reading(message, act)
     some(:command(id, message)) => @receiver.take_command(id, message, act)
-    some(:confirmation(id)) => @take_confirmation(id, act)
+    some(:confirmation(id)) => @sender.take_confirmation(id, act)
   }
-}
-
-fn Protocol.take_confirmation(edit self, id: Id, act: fn(Action)) {
-  if @queue.size == 0 or id != @oldest_id() { return }
-
-  @queue.remove_oldest()
-  act(:tell(:outcome(@last_tried, :confirmed)))
-  if @queue.size > 0 { @start_oldest(act) }
 }
 
 pub fn Protocol.advance(edit self, elapsed_ms: Milliseconds, act: fn(Action)) {
-  if @queue.size == 0 { return }
-
-  if elapsed_ms < @wait_left_ms {
-    @wait_left_ms -= elapsed_ms
-  } else if @tries_made < @settings.tries {
-    count_frame(edit @resends)
-    @try_oldest(@tries_made + 1, act)
-  } else {
-    @give_up(act)
-  }
+  @sender.advance(elapsed_ms, act)
 }
-
-// Sends a command that has never been tried.
-fn Protocol.start_oldest(edit self, act: fn(Action)) {
-  require @queue.size > 0
-
-  @last_tried = @given - @queue.size + 1
-  @try_oldest(1, act)
-}
-
-fn Protocol.try_oldest(edit self, try_number: Size, act: fn(Action)) {
-  require @queue.size > 0
-
-  @tries_made = try_number
-  @wait_left_ms = @settings.wait_ms
-  act(:send(:command(@oldest_id(), @queue.message(0))))
-}
-
-fn Protocol.give_up(edit self, act: fn(Action)) {
-  require @queue.size > 0
-
-  unsent_count = @queue.size - 1
-  @queue.clear()
-  @can_retry = true
-  if @settings.halts { @is_halted = true }
-  act(:tell(:outcome(@last_tried, :unconfirmed)))
-  for previous in @given - unsent_count..@given { act(:tell(:outcome(previous + 1, :unsent))) }
-}
-
-fn Protocol.oldest_id(self) -> Id { Id { run: @settings.run, number: u64(@last_tried) } }
-
-fn Protocol.is_too_long(self, message: [u8]) -> Bool { message.size > @settings.max_message_size }

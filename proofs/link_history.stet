@@ -5,6 +5,7 @@ import ../link { Milliseconds, Outcome, Settings }
 import ./link_calls { Command, Did, is_last_handed, number_at }
 import ../packet { Id, Packet }
 import ../protocol { Protocol }
+import ../sender { Sender }
 
 data Fate { id: Id, outcome: Outcome }
 
@@ -26,8 +27,8 @@ data Log {
 }
 
 pub type History {
-  sender: Protocol,
-  receiver: Protocol,
+  near: Protocol,  // The end whose commands these are.
+  far: Protocol,
   log: Log,
   tries_passed: Size = 0,       // This many have arrived or been lost.
   handed_before_run: Size = 0,  // This many went to the receiver's earlier runs.
@@ -52,21 +53,21 @@ pub type History {
   }
 
   // Until it's resumed, a link that halts skips no step.
-  claim if @sender.settings.halts and not @log.was_resumed {
+  claim if @near.sender.settings.halts and not @log.was_resumed {
     every command in @log.handed {
-      if command.id.run == @sender.settings.run and command.id.number > 1 {
+      if command.id.run == @near.sender.settings.run and command.id.number > 1 {
         @log.has_handed(Id { run: command.id.run, number: command.id.number - 1 })
       }
     }
   }
 
   // The rest say why those go on holding.
-  claim @sender.is_halted == (@sender.settings.halts and @log.has_failed)
-  claim if @sender.settings.halts and not @log.was_resumed { @log.has_no_gap(@sender) }
-  claim @log.fits_sender(@sender)
+  claim @near.sender.is_halted == (@near.sender.settings.halts and @log.has_failed)
+  claim if @near.sender.settings.halts and not @log.was_resumed { @log.has_no_gap(@near.sender) }
+  claim @log.fits_sender(@near.sender)
   claim @log.to_retry
-    == if @sender.can_retry {
-      some(Id { run: @sender.settings.run, number: u64(@sender.last_tried) })
+    == if @near.sender.can_retry {
+      some(Id { run: @near.sender.settings.run, number: u64(@near.sender.last_tried) })
     } else {
       none
     }
@@ -74,9 +75,9 @@ pub type History {
   claim @handed_before_run <= @log.handed.size
     and if @handed_before_run < @log.handed.size {
       last = @log.handed[@log.handed.size - 1]
-      is_last_handed(@receiver, last.id, last.message)
+      is_last_handed(@far, last.id, last.message)
     } else {
-      @receiver.receiver.last_handed.id is none
+      @far.receiver.last_handed.id is none
     }
 
 // The first command was given before the second.
@@ -90,11 +91,11 @@ spec fn Log.has_handed(self, id: Id) -> Bool {
 }
 
 // The id is from an earlier run, or is among the first `count` of the sender's own.
-spec fn Log.is_within(self, id: Id, sender: Protocol, count: Int) -> Bool {
+spec fn Log.is_within(self, id: Id, sender: Sender, count: Int) -> Bool {
   @runs.has(id.run) and (id.run != sender.settings.run or id.number <= count)
 }
 
-spec fn Log.fits_sender(self, sender: Protocol) -> Bool {
+spec fn Log.fits_sender(self, sender: Sender) -> Bool {
   run = sender.settings.run
   last_tried = Id { run, number: u64(sender.last_tried) }
   waiting_count = max(sender.queue.size - 1, 0)
@@ -116,7 +117,7 @@ spec fn Log.fits_sender(self, sender: Protocol) -> Bool {
 
 // All before the last command that was tried were handed over. Unless the sender has halted, none
 // after it was abandoned, and it's on its way or was handed over too.
-spec fn Log.has_no_gap(self, sender: Protocol) -> Bool {
+spec fn Log.has_no_gap(self, sender: Sender) -> Bool {
   is_idle = sender.queue.size == 0 and not sender.is_halted
   done_count = if is_idle { sender.last_tried } else { sender.last_tried - 1 }
   (every id: Id {
@@ -161,18 +162,18 @@ pub fn History.new(sender: Settings, receiver: Settings) -> History {
 
   var runs = Map<u32, Size>()
   runs[sender.run] = 0
-  History { sender: Protocol.new(sender), receiver: Protocol.new(receiver), log: Log { runs } }
+  History { near: Protocol.new(sender), far: Protocol.new(receiver), log: Log { runs } }
 }
 
 pub fn History.give_command(edit self, message: [u8]) {
   // A halted link accepts no new command.
-  claim if (old @sender).settings.halts and (old @log).has_failed { fails }
+  claim if (old @near).sender.settings.halts and (old @log).has_failed { fails }
 
   var did = Did {}
-  number = link_calls.send_command(edit @sender, message, edit did)
-  @log.given[Id { run: @sender.settings.run, number: u64(number) }] = copy message
+  number = link_calls.send_command(edit @near, message, edit did)
+  @log.given[Id { run: @near.sender.settings.run, number: u64(number) }] = copy message
   @log.to_retry = none
-  @log.note_sender(@sender.settings.run, did)
+  @log.note_sender(@near.sender.settings.run, did)
 }
 
 pub fn History.retry(edit self) -> Size {
@@ -189,27 +190,27 @@ pub fn History.retry(edit self) -> Size {
   }
 
   var did = Did {}
-  number = link_calls.retry(edit @sender, edit did)
+  number = link_calls.retry(edit @near, edit did)
   @log.to_retry = none
-  @log.note_sender(@sender.settings.run, did)
+  @log.note_sender(@near.sender.settings.run, did)
   number
 }
 
 pub fn History.resume(edit self) {
-  link_calls.resume(edit @sender)
+  link_calls.resume(edit @near)
   @log.has_failed = false
   @log.was_resumed = true
 }
 
 pub fn History.pass_time(edit self, elapsed_ms: Milliseconds) {
   var did = Did {}
-  link_calls.advance(edit @sender, elapsed_ms, edit did)
+  link_calls.advance(edit @near, elapsed_ms, edit did)
   if did.reports.last_where(report => report.outcome is :unconfirmed) is some(latest) {
-    @log.to_retry = Id { run: @sender.settings.run, number: u64(latest.number) }
+    @log.to_retry = Id { run: @near.sender.settings.run, number: u64(latest.number) }
     @log.has_failed = true
   }
 
-  @log.note_sender(@sender.settings.run, did)
+  @log.note_sender(@near.sender.settings.run, did)
 }
 
 // The next try arrives, after some have been lost.
@@ -219,7 +220,7 @@ pub fn History.carry_try(edit self, lost: Size) {
   attempt = @log.tries[@tries_passed + lost]
   @tries_passed += lost + 1
   var did = Did {}
-  link_calls.receive(edit @receiver, :command(attempt.id, attempt.message), edit did)
+  link_calls.receive(edit @far, :command(attempt.id, attempt.message), edit did)
   @log.handed.append(did.handed_commands.map(message => Command { id: attempt.id, message }))
   @log.confirmations.extend(did.confirmations)
 }
@@ -229,8 +230,8 @@ pub fn History.carry_back(edit self, incoming: Packet?) {
   require if incoming is some(:confirmation(id)) { @log.confirmations.has(id) }
 
   var did = Did {}
-  link_calls.receive(edit @sender, incoming, edit did)
-  @log.note_sender(@sender.settings.run, did)
+  link_calls.receive(edit @near, incoming, edit did)
+  @log.note_sender(@near.sender.settings.run, did)
 }
 
 pub fn History.restart_sender(edit self, settings: Settings) {
@@ -241,37 +242,37 @@ pub fn History.restart_sender(edit self, settings: Settings) {
   @log.to_retry = none
   @log.has_failed = false
   @log.was_resumed = false
-  @sender = Protocol.new(settings)
+  @near = Protocol.new(settings)
 }
 
 pub fn History.restart_receiver(edit self, settings: Settings) {
   require settings.queue_size > 0
 
   @handed_before_run = @log.handed.size
-  @receiver = Protocol.new(settings)
+  @far = Protocol.new(settings)
 }
 
 // The receiver's other calls hand over no command, and confirm none.
 pub fn History.give_receiver_command(edit self, message: [u8]) {
   var did = Did {}
-  _ = link_calls.send_command(edit @receiver, message, edit did)
+  _ = link_calls.send_command(edit @far, message, edit did)
 }
 
 pub fn History.retry_at_receiver(edit self) {
   var did = Did {}
-  _ = link_calls.retry(edit @receiver, edit did)
+  _ = link_calls.retry(edit @far, edit did)
 }
 
-pub fn History.resume_receiver(edit self) { link_calls.resume(edit @receiver) }
+pub fn History.resume_receiver(edit self) { link_calls.resume(edit @far) }
 
 pub fn History.pass_receiver_time(edit self, elapsed_ms: Milliseconds) {
   var did = Did {}
-  link_calls.advance(edit @receiver, elapsed_ms, edit did)
+  link_calls.advance(edit @far, elapsed_ms, edit did)
 }
 
 pub fn History.carry_other(edit self, incoming: Packet?) {
   require incoming is not some(:command(_, _))
 
   var did = Did {}
-  link_calls.receive(edit @receiver, incoming, edit did)
+  link_calls.receive(edit @far, incoming, edit did)
 }
