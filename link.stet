@@ -142,12 +142,12 @@ pub fn Link.advance(edit self, elapsed_ms: Milliseconds, handle: fn(Event)) {
 // Takes the time that has passed and the bytes that arrived in it, together. So a program's own
 // pause doesn't fail a command whose confirmation is among those bytes, or the one behind it.
 pub fn Link.update(edit self, elapsed_ms: Milliseconds, fragment: [u8], handle: fn(Event)) {
-  queued_before = @protocol.sender.queue.size
+  tried_before = @protocol.sender.current.number
   @listener.advance(elapsed_ms)
   @feed(fragment, handle)
 
-  // Bytes can only end a try by confirming its command, which then leaves the queue.
-  if @protocol.sender.queue.size == queued_before {
+  // Bytes can only end a try by confirming its command, and then a newer one may go out.
+  if @protocol.sender.current.number == tried_before {
     @protocol.advance(elapsed_ms, action => perform(action, edit @buffer, handle))
   }
 }

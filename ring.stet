@@ -9,7 +9,7 @@ pub type Ring {
   slots: List<Slot>,
   first: Size = 0,
   pub readonly size: Size = 0,
-} where first < slots.size and size <= slots.size
+} where first < max(slots.size, 1) and size <= slots.size
   claim every slot in @slots { slot.capacity() == @max_message_size }
 
 pub spec fn Ring.capacity(self) -> Int { @slots.size }
@@ -21,11 +21,7 @@ pub spec fn Ring.messages(self) -> [List<u8>] {
   (@slots[@first..] + @slots[..@first])[..@size].map(slot => slot.message())
 }
 
-// This is the oldest message, if there is one.
-pub spec fn Ring.in_first_slot(self) -> [u8] { @slots[@first].message() }
-
 pub fn Ring.new(capacity: Size, max_message_size: Size) -> Ring {
-  require capacity > 0
   claim result.messages() == [] and result.capacity() == capacity
 
   slots = List.filled_by(capacity, _ => Slot.new(max_message_size))
@@ -33,14 +29,6 @@ pub fn Ring.new(capacity: Size, max_message_size: Size) -> Ring {
 }
 
 pub fn Ring.is_full(self) -> Bool { @size == @slots.size }
-
-// The oldest message is at 0.
-pub fn Ring.message(self, index: Size) -> [u8] {
-  require index < @size
-  claim result == @messages()[index]
-
-  @slots[@slot_of(index)].message()
-}
 
 pub fn Ring.push(edit self, message: [u8]) {
   require not @is_full(), message.size <= @max_message_size
@@ -50,28 +38,21 @@ pub fn Ring.push(edit self, message: [u8]) {
   @size += 1
 }
 
-pub fn Ring.remove_oldest(edit self) {
-  require @size > 0
+// Moves the oldest message into `slot`. The ring keeps that slot's room, so no bytes are copied.
+pub fn Ring.pop_into(edit self, edit slot: Slot) {
+  require @size > 0, slot.capacity() == @max_message_size
+  claim slot.message() == (old self).messages()[0] and slot.capacity() == @max_message_size
   claim @messages() == (old self).messages()[1..]
 
+  swap(edit slot, edit @slots[@first])
   @first = @slot_of(1)
   @size -= 1
 }
 
-// The oldest message stays in its slot, until the next `push` writes over it.
 pub fn Ring.clear(edit self) {
-  require @size > 0
-  claim @messages() == [] and @in_first_slot() == (old self).messages()[0]
+  claim @messages() == []
 
   @size = 0
-}
-
-// Brings back the message that `clear` left, and none that were behind it.
-pub fn Ring.restore_oldest(edit self) {
-  require @size == 0
-  claim @size == 1 and @messages()[0] == (old self).in_first_slot()
-
-  @size = 1
 }
 
 fn Ring.slot_of(self, index: Size) -> Size {

@@ -4,40 +4,49 @@
 must only panic explicitly
 
 import ./framer { count_frame }
-import ./link { Event, Milliseconds, NothingToRetry, Refusal, Settings }
+import ./link { Milliseconds, NothingToRetry, Refusal, Settings }
 import ./packet { Id }
 import ./protocol { Action }
 import ./ring { Ring }
+import ./slot { Slot }
 
+// What the program knows as the queue is the current command, while that's on its way, and then
+// those that are waiting.
 pub type Sender {
   pub readonly settings: Settings,
+  pub readonly current: Current,
 
-  // The commands that await an outcome. The oldest is on its way, and its number is `last_tried`.
-  // The rest are the newest that were given, so the numbers may skip after one that was retried.
-  pub readonly queue: Ring,
+  // These are the newest that were given, so the numbers may skip after one that was retried.
+  pub readonly waiting: Ring,
   pub readonly given: Size = 0,  // This is also the newest command's number.
-  pub readonly last_tried: Size = 0,
-  pub readonly tries_made: Size = 0,
-  pub readonly wait_left_ms: Milliseconds = 0,
-
-  // The last command that was tried is unconfirmed. Once a newer one has gone out, a retry could
-  // hand it over out of order or twice, so there's nothing to retry.
-  pub readonly can_retry: Bool = false,
 
   // Only `resume` ends a halt. After a confirmed retry, the unsent commands are still missing.
   pub readonly is_halted: Bool = false,
-
   pub readonly resends: Size = 0,
 }
-  claim @queue.size <= @given and @queue.max_message_size == @settings.max_message_size
-  claim @queue.capacity() == @settings.queue_size
-  claim @last_tried <= @given - max(@queue.size - 1, 0)
-  claim if @can_retry { @queue.size == 0 and @given > 0 }
+  claim @current.bytes.capacity() == @waiting.max_message_size == @settings.max_message_size
+  claim 1 + @waiting.capacity() == @settings.queue_size
+  claim @current.number <= @given - @waiting.size
+  claim @current.stage is :done or @current.number > 0
+  claim @current.stage is :on_its_way(_, _) or @waiting.size == 0
+
+// The command that was last tried, which is the only one that can be confirmed or retried. Once a
+// newer one has gone out, a retry could hand it over out of order or twice, so it isn't kept.
+pub data Current { number: Size = 0, bytes: Slot, stage: Stage = :done }
+
+pub type Stage =
+  | done  // It was confirmed, or no command has been given yet.
+  | on_its_way(tries_made: Size, wait_left_ms: Milliseconds)
+  | unconfirmed  // It's the command to retry.
 
 pub fn Sender.new(settings: Settings) -> Sender {
   require settings.queue_size > 0
 
-  Sender { settings, queue: Ring.new(settings.queue_size, settings.max_message_size) }
+  Sender {
+    settings,
+    current: Current { bytes: Slot.new(settings.max_message_size) },
+    waiting: Ring.new(settings.queue_size - 1, settings.max_message_size),
+  }
 }
 
 pub fn Sender.send_reading(self, message: [u8], act: fn(Action)) fails Refusal {
@@ -48,75 +57,76 @@ pub fn Sender.send_reading(self, message: [u8], act: fn(Action)) fails Refusal {
 pub fn Sender.send_command(edit self, message: [u8], act: fn(Action)) -> Size fails Refusal {
   if @is_too_long(message) { fail :too_long }
   if @is_halted { fail :halted }
-  if @queue.is_full() { fail :queue_full }
+  if @is_busy() and @waiting.is_full() { fail :queue_full }
 
   count_frame(edit @given)
-  @can_retry = false
-  @queue.push(message)
-  if @queue.size == 1 { @start_oldest(act) }
+  if @is_busy() {
+    @waiting.push(message)
+  } else {
+    @current.number = @given
+    @current.bytes.store(message)
+    @try_current(1, act)
+  }
+
   @given
 }
 
 pub fn Sender.retry(edit self, act: fn(Action)) -> Size fails NothingToRetry {
-  if not @can_retry { fail NothingToRetry {} }
+  if @current.stage is not :unconfirmed { fail NothingToRetry {} }
 
   count_frame(edit @resends)
-  @can_retry = false
-  @queue.restore_oldest()
-  @try_oldest(1, act)
-  @last_tried
+  @try_current(1, act)
+  @current.number
 }
 
 pub fn Sender.resume(edit self) { @is_halted = false }
 
 pub fn Sender.take_confirmation(edit self, id: Id, act: fn(Action)) {
-  if @queue.size == 0 or id != @oldest_id() { return }
+  if not @is_busy() or id != @current_id() { return }
 
-  @queue.remove_oldest()
-  act(:tell(:outcome(@last_tried, :confirmed)))
-  if @queue.size > 0 { @start_oldest(act) }
+  act(:tell(:outcome(@current.number, :confirmed)))
+  if @waiting.size == 0 {
+    @current.stage = :done
+  } else {
+    @current.number = @given - @waiting.size + 1
+    @waiting.pop_into(edit @current.bytes)
+    @try_current(1, act)
+  }
 }
 
 pub fn Sender.advance(edit self, elapsed_ms: Milliseconds, act: fn(Action)) {
-  if @queue.size == 0 { return }
+  :on_its_way(tries_made, wait_left_ms) = @current.stage else return
 
-  if elapsed_ms < @wait_left_ms {
-    @wait_left_ms -= elapsed_ms
-  } else if @tries_made < @settings.tries {
+  if elapsed_ms < wait_left_ms {
+    @current.stage = :on_its_way(tries_made, wait_left_ms - elapsed_ms)
+  } else if tries_made < @settings.tries {
     count_frame(edit @resends)
-    @try_oldest(@tries_made + 1, act)
+    @try_current(tries_made + 1, act)
   } else {
     @give_up(act)
   }
 }
 
-// Sends a command that has never been tried.
-fn Sender.start_oldest(edit self, act: fn(Action)) {
-  require @queue.size > 0
+fn Sender.try_current(edit self, try_number: Size, act: fn(Action)) {
+  require @current.number > 0
 
-  @last_tried = @given - @queue.size + 1
-  @try_oldest(1, act)
-}
-
-fn Sender.try_oldest(edit self, try_number: Size, act: fn(Action)) {
-  require @queue.size > 0
-
-  @tries_made = try_number
-  @wait_left_ms = @settings.wait_ms
-  act(:send(:command(@oldest_id(), @queue.message(0))))
+  @current.stage = :on_its_way(try_number, @settings.wait_ms)
+  act(:send(:command(@current_id(), @current.bytes.message())))
 }
 
 fn Sender.give_up(edit self, act: fn(Action)) {
-  require @queue.size > 0
+  require @is_busy()
 
-  unsent_count = @queue.size - 1
-  @queue.clear()
-  @can_retry = true
+  unsent_count = @waiting.size
+  @waiting.clear()
+  @current.stage = :unconfirmed
   if @settings.halts { @is_halted = true }
-  act(:tell(:outcome(@last_tried, :unconfirmed)))
+  act(:tell(:outcome(@current.number, :unconfirmed)))
   for previous in @given - unsent_count..@given { act(:tell(:outcome(previous + 1, :unsent))) }
 }
 
-fn Sender.oldest_id(self) -> Id { Id { run: @settings.run, number: u64(@last_tried) } }
+fn Sender.is_busy(self) -> Bool { @current.stage is :on_its_way(_, _) }
+
+fn Sender.current_id(self) -> Id { Id { run: @settings.run, number: u64(@current.number) } }
 
 fn Sender.is_too_long(self, message: [u8]) -> Bool { message.size > @settings.max_message_size }

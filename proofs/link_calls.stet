@@ -31,32 +31,40 @@ fn Did.note(edit self, action: Action) {
   }
 }
 
+// The messages of the commands that await an outcome, oldest first.
+pub spec fn queue(sender: Sender) -> [List<u8>] {
+  if sender.current.stage is not :on_its_way(_, _) { return [] }
+  [sender.current.bytes.message()] + sender.waiting.messages()
+}
+
+pub spec fn can_retry(sender: Sender) -> Bool { sender.current.stage is :unconfirmed }
+
 // The number of the command at this place in the queue.
 pub spec fn number_at(sender: Sender, place: Int) -> Int {
-  if place == 0 { sender.last_tried } else { sender.given - sender.queue.size + 1 + place }
+  if place == 0 { sender.current.number } else { sender.given - queue(sender).size + 1 + place }
 }
 
 // The oldest command has just gone out, and nothing else has. A whole wait is left.
 pub spec fn has_tried(sender: Sender, did: Did, try_number: Int) -> Bool {
-  sender.queue.size > 0
+  sender.current.stage is :on_its_way(tries_made, wait_left_ms)
     and did.tries.size == 1
     and did.tries[0].id.run == sender.settings.run
-    and did.tries[0].id.number == sender.last_tried
-    and did.tries[0].message == sender.queue.messages()[0]
-    and sender.tries_made == try_number
-    and sender.wait_left_ms == sender.settings.wait_ms
+    and did.tries[0].id.number == sender.current.number
+    and did.tries[0].message == queue(sender)[0]
+    and tries_made == try_number
+    and wait_left_ms == sender.settings.wait_ms
 }
 
 pub spec fn has_same_commands(sender: Sender, before: Sender) -> Bool {
   sender.given == before.given
-    and sender.queue.messages() == before.queue.messages()
-    and sender.last_tried == before.last_tried
-    and sender.can_retry == before.can_retry
-    and sender.queue.in_first_slot() == before.queue.in_first_slot()
+    and queue(sender) == queue(before)
+    and sender.current.number == before.current.number
+    and can_retry(sender) == can_retry(before)
+    and sender.current.bytes.message() == before.current.bytes.message()
 }
 
 pub spec fn has_same_wait(sender: Sender, before: Sender) -> Bool {
-  sender.tries_made == before.tries_made and sender.wait_left_ms == before.wait_left_ms
+  sender.current.stage == before.current.stage
 }
 
 spec fn has_same_last_handed(end: Protocol, before: Protocol) -> Bool {
@@ -82,7 +90,7 @@ pub fn send_command(edit end: Protocol, message: [u8], edit did: Did) -> Size {
     fails :too_long
   } else if before.is_halted {
     fails :halted
-  } else if before.queue.size == before.settings.queue_size {
+  } else if queue(before).size == before.settings.queue_size {
     fails :queue_full
   } else {
     succeeds
@@ -91,14 +99,14 @@ pub fn send_command(edit end: Protocol, message: [u8], edit did: Did) -> Size {
   claim if fails { identical(end, old end) and did == Did {} }
   claim if succeeds {
     result == end.sender.given == before.given + 1
-      and end.sender.queue.messages() == before.queue.messages() + [message]
-      and not end.sender.can_retry
-      and if before.queue.size == 0 {
-        has_tried(end.sender, did, 1) and end.sender.last_tried == result
+      and queue(end.sender) == queue(before) + [message]
+      and not can_retry(end.sender)
+      and if queue(before).size == 0 {
+        has_tried(end.sender, did, 1) and end.sender.current.number == result
       } else {
         did.tries == []
           and has_same_wait(end.sender, before)
-          and end.sender.last_tried == before.last_tried
+          and end.sender.current.number == before.current.number
       }
   }
 
@@ -112,14 +120,14 @@ pub fn send_command(edit end: Protocol, message: [u8], edit did: Did) -> Size {
 pub fn retry(edit end: Protocol, edit did: Did) -> Size {
   require did == Did {}
   spec before = (old end).sender
-  claim succeeds == before.can_retry
+  claim succeeds == can_retry(before)
   claim if fails { identical(end, old end) and did == Did {} }
   claim if succeeds {
-    result == end.sender.last_tried == before.last_tried
-      and end.sender.queue.size == 1
-      and end.sender.queue.messages()[0] == before.queue.in_first_slot()
+    result == end.sender.current.number == before.current.number
+      and queue(end.sender).size == 1
+      and queue(end.sender)[0] == before.current.bytes.message()
       and has_tried(end.sender, did, 1)
-      and not end.sender.can_retry
+      and not can_retry(end.sender)
   }
 
   claim did == Did { tries: did.tries }
@@ -141,23 +149,25 @@ pub fn resume(edit end: Protocol) {
 pub fn advance(edit end: Protocol, elapsed_ms: Milliseconds, edit did: Did) {
   require did == Did {}
   spec before = (old end).sender
-  claim if before.queue.size == 0 {
-    did == Did {} and identical(end, old end)
-  } else if elapsed_ms < before.wait_left_ms {
-    did == Did {}
-      and has_same_commands(end.sender, before)
-      and end.sender.tries_made == before.tries_made
-      and end.sender.wait_left_ms == before.wait_left_ms - elapsed_ms
-  } else if before.tries_made < before.settings.tries {
-    has_tried(end.sender, did, before.tries_made + 1)
-      and has_same_commands(end.sender, before)
-      and did.reports == []
-  } else {
-    end.sender.queue.size == 0
-      and did.tries == []
-      and did.reports.size == before.queue.size
-      and end.sender.can_retry
-      and end.sender.queue.in_first_slot() == before.queue.messages()[0]
+  claim match before.current.stage {
+    :done | :unconfirmed => did == Did {} and identical(end, old end)
+    :on_its_way(tries_made, wait_left_ms) if elapsed_ms < wait_left_ms => {
+      did == Did {}
+        and has_same_commands(end.sender, before)
+        and end.sender.current.stage == :on_its_way(tries_made, wait_left_ms - elapsed_ms)
+    }
+    :on_its_way(tries_made, _) if tries_made < before.settings.tries => {
+      has_tried(end.sender, did, tries_made + 1)
+        and has_same_commands(end.sender, before)
+        and did.reports == []
+    }
+    :on_its_way(_, _) => {
+      queue(end.sender).size == 0
+        and did.tries == []
+        and did.reports.size == queue(before).size
+        and can_retry(end.sender)
+        and end.sender.current.bytes.message() == queue(before)[0]
+    }
   }
 
   claim every i, report in did.reports {
@@ -168,7 +178,7 @@ pub fn advance(edit end: Protocol, elapsed_ms: Milliseconds, edit did: Did) {
   claim did == Did { tries: did.tries, reports: did.reports }
   claim end.sender.is_halted
     == (before.is_halted or (before.settings.halts and did.reports.size > 0))
-  claim end.sender.given == before.given and end.sender.last_tried == before.last_tried
+  claim end.sender.given == before.given and end.sender.current.number == before.current.number
   claim end.sender.settings == before.settings and has_same_last_handed(end, old end)
 
   end.advance(elapsed_ms, action => did.note(action))
@@ -179,9 +189,9 @@ pub fn receive(edit end: Protocol, incoming: Packet?, edit did: Did) {
   spec before = (old end).sender
   spec limit = before.settings.max_message_size
   spec is_confirmed = incoming is some(:confirmation(id))
-    and before.queue.size > 0
+    and queue(before).size > 0
     and id.run == before.settings.run
-    and id.number == before.last_tried
+    and id.number == before.current.number
 
   claim match incoming {
     some(:reading(message)) if message.size <= limit => did == Did { handed_readings: [message] }
@@ -194,14 +204,14 @@ pub fn receive(edit end: Protocol, incoming: Packet?, edit did: Did) {
     some(:confirmation(_)) if is_confirmed => {
       did == Did { tries: did.tries, reports: did.reports }
         and did.reports.size == 1
-        and did.reports[0].number == before.last_tried
+        and did.reports[0].number == before.current.number
         and did.reports[0].outcome is :confirmed
-        and end.sender.queue.messages() == before.queue.messages()[1..]
-        and not end.sender.can_retry
-        and if end.sender.queue.size > 0 {
-          has_tried(end.sender, did, 1) and end.sender.last_tried == number_at(before, 1)
+        and queue(end.sender) == queue(before)[1..]
+        and not can_retry(end.sender)
+        and if queue(end.sender).size > 0 {
+          has_tried(end.sender, did, 1) and end.sender.current.number == number_at(before, 1)
         } else {
-          did.tries == [] and end.sender.last_tried == before.last_tried
+          did.tries == [] and end.sender.current.number == before.current.number
         }
     }
     some(:confirmation(_)) => did == Did {} and identical(end, old end)

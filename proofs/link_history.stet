@@ -2,7 +2,7 @@
 // one end's commands after any series of steps. The other end's commands are the same case, with
 // the names swapped.
 import ../link { Milliseconds, Outcome, Settings }
-import ./link_calls { Command, Did, is_last_handed, number_at }
+import ./link_calls { Command, Did, can_retry, is_last_handed, number_at, queue }
 import ../packet { Id, Packet }
 import ../protocol { Protocol }
 import ../sender { Sender }
@@ -66,8 +66,8 @@ pub type History {
   claim if @near.sender.settings.halts and not @log.was_resumed { @log.has_no_gap(@near.sender) }
   claim @log.fits_sender(@near.sender)
   claim @log.to_retry
-    == if @near.sender.can_retry {
-      some(Id { run: @near.sender.settings.run, number: u64(@near.sender.last_tried) })
+    == if can_retry(@near.sender) {
+      some(Id { run: @near.sender.settings.run, number: u64(@near.sender.current.number) })
     } else {
       none
     }
@@ -97,18 +97,18 @@ spec fn Log.is_within(self, id: Id, sender: Sender, count: Int) -> Bool {
 
 spec fn Log.fits_sender(self, sender: Sender) -> Bool {
   run = sender.settings.run
-  last_tried = Id { run, number: u64(sender.last_tried) }
-  waiting_count = max(sender.queue.size - 1, 0)
+  last_tried = Id { run, number: u64(sender.current.number) }
+  waiting_count = max(queue(sender).size - 1, 0)
   @runs.get(run) == some(@runs.size - 1)
     and (every other, place in @runs { other == run or place < @runs.size - 1 })
     and (every id, _ in @given { @is_within(id, sender, sender.given) })
-    and (every i, message in sender.queue.messages() {
+    and (every i, message in queue(sender) {
       @given.get(Id { run, number: u64(number_at(sender, i)) }) == some(message)
     })
-    and (if sender.can_retry {
-      @given.get(last_tried) is some(message) and message == sender.queue.in_first_slot()
+    and (if can_retry(sender) {
+      @given.get(last_tried) is some(message) and message == sender.current.bytes.message()
     })
-    and (every attempt in @tries { @is_within(attempt.id, sender, sender.last_tried) })
+    and (every attempt in @tries { @is_within(attempt.id, sender, sender.current.number) })
     and (every fate in @fates { @is_within(fate.id, sender, sender.given - waiting_count) })
     and (every fate in @fates {
       if fate.outcome is :unsent { fate.id != last_tried }
@@ -118,15 +118,16 @@ spec fn Log.fits_sender(self, sender: Sender) -> Bool {
 // All before the last command that was tried were handed over. Unless the sender has halted, none
 // after it was abandoned, and it's on its way or was handed over too.
 spec fn Log.has_no_gap(self, sender: Sender) -> Bool {
-  is_idle = sender.queue.size == 0 and not sender.is_halted
-  done_count = if is_idle { sender.last_tried } else { sender.last_tried - 1 }
+  is_idle = queue(sender).size == 0 and not sender.is_halted
+  done_count = if is_idle { sender.current.number } else { sender.current.number - 1 }
   (every id: Id {
     if id.run == sender.settings.run and 1 <= id.number <= done_count { @has_handed(id) }
   })
     and if sender.is_halted {
-      sender.queue.size <= 1
+      queue(sender).size <= 1
     } else {
-      sender.last_tried == sender.given - max(sender.queue.size - 1, 0) and not sender.can_retry
+      sender.current.number == sender.given - max(queue(sender).size - 1, 0)
+        and not can_retry(sender)
     }
 }
 
