@@ -135,21 +135,16 @@ pub fn Link.feed(edit self, fragment: [u8], handle: fn(Event)) {
 // Tells the link how much time has passed since it was last told. It writes one try at most. A
 // whole wait with no bytes spoils an unfinished frame, so a link that only receives needs this too.
 pub fn Link.advance(edit self, elapsed_ms: Milliseconds, handle: fn(Event)) {
-  @listener.advance(elapsed_ms)
-  @protocol.advance(elapsed_ms, action => perform(action, edit @buffer, handle))
+  @update(elapsed_ms, [], handle)
 }
 
 // Takes the time that has passed and the bytes that arrived in it, together. So a program's own
 // pause doesn't fail a command whose confirmation is among those bytes, or the one behind it.
 pub fn Link.update(edit self, elapsed_ms: Milliseconds, fragment: [u8], handle: fn(Event)) {
-  tried_before = @protocol.sender.current.number
+  elapsed = @protocol.note_time(elapsed_ms)
   @listener.advance(elapsed_ms)
   @feed(fragment, handle)
-
-  // Bytes can only end a try by confirming its command, and then a newer one may go out.
-  if @protocol.sender.current.number == tried_before {
-    @protocol.advance(elapsed_ms, action => perform(action, edit @buffer, handle))
-  }
+  @protocol.advance(elapsed, action => perform(action, edit @buffer, handle))
 }
 
 pub fn Link.counts(self) -> Counts {

@@ -6,7 +6,7 @@ must only panic explicitly
 import ./link { Event, Milliseconds, NothingToRetry, Refusal, Settings }
 import ./packet { Packet }
 import ./receiver { Receiver }
-import ./sender { Sender }
+import ./sender { Elapsed, Sender }
 
 pub type Action = send(Packet) | tell(Event)
 
@@ -47,6 +47,10 @@ pub fn Protocol.receive(edit self, incoming: Packet?, act: fn(Action)) {
   }
 }
 
-pub fn Protocol.advance(edit self, elapsed_ms: Milliseconds, act: fn(Action)) {
-  @sender.advance(elapsed_ms, act)
+pub fn Protocol.note_time(self, elapsed_ms: Milliseconds) -> Elapsed {
+  @sender.note_time(elapsed_ms)
+}
+
+pub fn Protocol.advance(edit self, elapsed: Elapsed, act: fn(Action)) {
+  @sender.advance(elapsed, act)
 }

@@ -39,6 +39,9 @@ pub type Stage =
   | on_its_way(tries_made: Size, wait_left_ms: Milliseconds)
   | unconfirmed  // It's the command to retry.
 
+// Time that has passed, and the command that was current while it did.
+pub data Elapsed { ms: Milliseconds, command_number: Size }
+
 pub fn Sender.new(settings: Settings) -> Sender {
   require settings.queue_size > 0
 
@@ -94,16 +97,25 @@ pub fn Sender.take_confirmation(edit self, id: Id, act: fn(Action)) {
   }
 }
 
-pub fn Sender.advance(edit self, elapsed_ms: Milliseconds, act: fn(Action)) {
-  :on_its_way(tries_made, wait_left_ms) = @current.stage else return
+// Call this before the packets that arrived in that time are taken, and `advance` after them.
+pub fn Sender.note_time(self, elapsed_ms: Milliseconds) -> Elapsed {
+  Elapsed { ms: elapsed_ms, command_number: @current.number }
+}
 
-  if elapsed_ms < wait_left_ms {
-    @current.stage = :on_its_way(tries_made, wait_left_ms - elapsed_ms)
-  } else if tries_made < @settings.tries {
-    count_frame(edit @resends)
-    @try_current(tries_made + 1, act)
-  } else {
-    @give_up(act)
+// The time counts against the try that was waiting when it was noted, if it still is, and never
+// against a newer one. Packets can only bring a newer try by confirming that one's command.
+pub fn Sender.advance(edit self, elapsed: Elapsed, act: fn(Action)) {
+  if elapsed.command_number != @current.number { return }
+
+  if edit @current.stage is :on_its_way(tries_made, wait_left_ms) {
+    if elapsed.ms < wait_left_ms {
+      wait_left_ms -= elapsed.ms
+    } else if tries_made < @settings.tries {
+      count_frame(edit @resends)
+      @try_current(tries_made + 1, act)
+    } else {
+      @give_up(act)
+    }
   }
 }
 

@@ -181,7 +181,7 @@ pub fn advance(edit end: Protocol, elapsed_ms: Milliseconds, edit did: Did) {
   claim end.sender.given == before.given and end.sender.current.number == before.current.number
   claim end.sender.settings == before.settings and has_same_last_handed(end, old end)
 
-  end.advance(elapsed_ms, action => did.note(action))
+  end.advance(end.note_time(elapsed_ms), action => did.note(action))
 }
 
 pub fn receive(edit end: Protocol, incoming: Packet?, edit did: Did) {
@@ -230,4 +230,16 @@ pub fn receive(edit end: Protocol, incoming: Packet?, edit did: Did) {
   claim end.sender.is_halted == before.is_halted
 
   end.receive(incoming, action => did.note(action))
+}
+
+// However much time came with a confirmation, the command behind it starts with a whole wait.
+pub fn confirm_in_time(edit end: Protocol, elapsed_ms: Milliseconds, id: Id, edit did: Did) {
+  require did == Did {}
+  proved require queue(end.sender).size > 1
+  require id.run == end.sender.settings.run, id.number == end.sender.current.number
+  claim did.reports.size == 1 and has_tried(end.sender, did, 1)
+
+  elapsed = end.note_time(elapsed_ms)
+  receive(edit end, :confirmation(id), edit did)
+  end.advance(elapsed, action => did.note(action))
 }
