@@ -160,8 +160,6 @@ bench/stream.stet sends 100 million kiln messages, nine in ten of them readings 
 
 Messages of 8 to 16 bytes are the fastest, since each is stuffed or unstuffed in one vector, with no branch on its zeros. Time what `stet build` makes, or use `stet run --release`. A plain `stet run` and JavaScript run vector code a lane at a time, and are many times slower.
 
-Putting that code under `has_vectors()` wouldn't help `stet run` here, where the answer is true. And in a program that adds this package, it's false in all but a verified build, so most users would lose the vector code.
-
 ## How sure it is
 ### Plain framing
 wire.stet states the format, and what a receiver should make of any stream, in 80 lines that share no code with the package. The code is proved to do just that on every path, whatever the size of the message or the fragment. laws.stet proves what follows from the format, and proved.stet joins the two, from `encode` through to the decoder. proofs/ has the lemmas.

@@ -1,5 +1,9 @@
 // Frames for messages of 8 to 16 bytes. Such a message is its first word and its last, which may
 // overlap. They fit in one vector, so nothing here branches on its size or on where its zeros are.
+//
+// A plain `stet run` takes vector code a lane at a time, but putting this under `has_vectors()`
+// wouldn't help, since the answer there is true. And in a program that adds this package, it's
+// false in all but a verified build, so most users would lose the vector code.
 
 import ./checksum
 import ./proofs/laws
