@@ -12,7 +12,7 @@ None.
 6. Encoding allocates nothing. Nor does a decoder or a link once it's made, even for a retry.
 7. Short of damage that passes the checksum, a link hands over no command changed, out of order, or twice to one run of the receiver. A confirmed command was handed over, and an unsent one never is.
 8. A retried command has exactly the bytes and the number that it first had.
-9. A link never acts on a frame with a whole wait of silence inside it.
+9. A link never acts on a frame with a whole wait of silence inside it. For a link, such a stall is damage.
 10. A halted link accepts no new command.
 
 ## Other rules
@@ -26,7 +26,12 @@ None.
 ### The link
 - A link's limit and its run number may be zero. If several other settings are, its refusal names the first of the queue size, the wait and the tries.
 - The limit counts the program's own bytes, and not those that the link adds.
-- A wait starts afresh at each try. Time beyond the last one isn't carried over.
-- A command is handed over and then confirmed, in the same call. A repeat is confirmed again.
-- A confirmation of any command but the one that's on its way isn't counted, or kept for later.
-- A frame that damage cuts out of a message, by putting a zero on each side of it, is damage that passes the checksum, for rule 7.
+- Each try has a whole wait, and time beyond it isn't carried over. So a jump in time brings one try at most.
+- A command is handed over and then confirmed, in the same call. A repeat is confirmed again, and a command over the receiver's limit isn't confirmed.
+- A confirmation of any try of the command that's on its way confirms it, even a try from before a retry. Any other confirmation changes nothing, and isn't counted or kept for a later retry.
+- A retried command takes a place in the queue, uses no new number, and has all its tries and waits afresh. Each of those tries counts as a resend. Readings, refused commands and whatever the link receives don't end the chance to retry.
+- A halt stops only new commands, and not readings, retries or receiving. Resuming is always allowed, and changes nothing else. A link that has started again isn't halted.
+- An intact frame that isn't a packet is a stray, unless it's longer than a command could be, and then it's too long.
+- A plain frame that holds a packet is taken for one, though no UTF-8 text does. So is a frame inside a message, if damage puts a zero on each side of it. For rule 7, that's damage that passes the checksum.
+- Once a link has been told that its own whole wait has passed since it was last fed a byte, any unfinished frame is spoiled, with all that follows up to the next zero. It's counted once, as malformed whatever its length, when that zero arrives. An empty fragment doesn't end a silence, and a silence between frames does no harm.
+- In an `update`, the time first counts as silence. Then the bytes are taken in. Last, the time counts against the try that was waiting before the call, if it still is, and never against a newer one.
